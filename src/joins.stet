@@ -1,0 +1,113 @@
+// How edges are paired up, and how a ball rolls through them. The same type holds a field's secret
+// joins and the player's notes, which may leave edges out.
+import ./grid { Ball, Edge, Exit, Level, edge_length, max_edges }
+
+// Through a plain join, what was on the ball's left stays on its left. A mirrored join swaps left
+// and right.
+pub type Twist = plain | mirrored
+
+pub data Link { partner: Edge, twist: Twist }
+
+pub type Joins { pub readonly level: Level, pub readonly links: [Link?; max_edges] }
+  // A joined edge has one partner, which is another edge of this playground and is joined back to
+  // it with the same twist.
+  claim every edge in 0..max_edges {
+    if @links[edge] is some(link) {
+      link.partner != edge
+        and link.partner < @level.edge_count()
+        and @links[link.partner] == Link { partner: edge, twist: link.twist }
+    }
+  }
+
+pub fn Joins.empty(level: Level) -> Joins {
+  claim result.level == level and every edge in 0..max_edges { result.links[edge] is none }
+
+  Joins { level, links: [none; max_edges] }
+}
+
+pub fn Joins.is_complete(self) -> Bool {
+  claim result == every edge in 0..@level.edge_count() { @links[edge] is not none }
+
+  @links[..@level.edge_count()].all(link => link is not none)
+}
+
+// Separates the edge from its partner, if it has one.
+pub fn Joins.unjoin(edit self, edge: Edge) {
+  link = @links[edge] else return
+  @links[edge] = none
+  @links[link.partner] = none
+}
+
+// Joins two edges, and leaves any earlier partners of theirs unjoined.
+pub fn Joins.join(edit self, edge: Edge, link: Link) {
+  require edge != link.partner, edge < @level.edge_count(), link.partner < @level.edge_count()
+
+  @unjoin(edge)
+  @unjoin(link.partner)
+  @links[edge] = link
+  @links[link.partner] = Link { partner: edge, twist: link.twist }
+}
+
+// Returns the exit that leads back to where the ball came from.
+fn way_back(exit: Exit, link: Link) -> Exit {
+  lane = exit.lane + exit.slant
+  match link.twist {
+    // Two edges that face each other count their lanes in opposite directions.
+    :plain => Exit { edge: link.partner, lane: edge_length - 1 - lane, slant: exit.slant }
+    :mirrored => Exit { edge: link.partner, lane, slant: -exit.slant }
+  }
+}
+
+// Rolls the ball one square. Returns none if it meets an edge that isn't joined.
+pub fn Joins.step(self, ball: Ball) -> Ball? {
+  require @level.has(ball.square)
+
+  // The ball never goes out.
+  claim never panics
+  claim if result is some(next) { @level.has(next.square) }
+  claim if @is_complete() { result is not none }
+
+  match @level.ahead(ball) {
+    :square(square) => Ball { square, heading: ball.heading }
+    :post => ball.reversed()
+    :edge(exit) => @level.ball_at(way_back(exit, try @links[exit.edge])).reversed()
+  }
+}
+
+// Where a ball is after this many steps.
+pub spec fn Joins.after(self, ball: Ball, steps: Int) -> Ball? {
+  claim if result is some(end) { @level.has(end.square) }
+
+  if not @level.has(ball.square) { return none }
+  if steps <= 0 { return ball }
+  @step(try @after(ball, steps - 1))
+}
+
+proof fn step_retraces(joins: Joins, start: Ball) {
+  require joins.level.has(start.square)
+
+  claim if joins.step(start) is some(end) { joins.step(end.reversed()) == start.reversed() }
+}
+
+// A kick of any length, retraced backward, returns to its start.
+pub proof fn kick_retraces(joins: Joins, start: Ball, steps: Int) {
+  claim if joins.after(start, steps) is some(end) {
+    joins.after(end.reversed(), steps) == start.reversed()
+  }
+
+  if steps > 0
+      and joins.after(start, steps - 1) is some(before)
+      and joins.step(before) is some(end) {
+    kick_retraces(joins, start, steps - 1)
+    step_retraces(joins, before)
+    first_step(joins, end.reversed(), before.reversed(), steps - 1)
+  }
+}
+
+proof fn first_step(joins: Joins, start: Ball, next: Ball, steps: Int) {
+  require steps >= 0, joins.level.has(start.square), joins.step(start) == next
+
+  claim joins.after(start, steps + 1) == joins.after(next, steps)
+
+  if steps > 0 { first_step(joins, start, next, steps - 1) }
+}
