@@ -5,10 +5,11 @@
 pub const edge_length = 4
 pub const max_edges = 10
 
-pub table Level | columns: Int | rows: Int {
-  small         | 8            | 4
-  medium        | 8            | 8
-  large         | 12           | 8
+// `roll` is how many squares a practice kick rolls.
+pub table Level | columns: Int | rows: Int | roll: Int {
+  small         | 8            | 4         | 9
+  medium        | 8            | 8         | 17
+  large         | 12           | 8         | 21
 }
 
 // Edges are numbered clockwise from the top left corner.

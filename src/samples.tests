@@ -1,0 +1,33 @@
+// A small field for tests, which is easy to follow by hand. Defenders are in capitals.
+//
+//       a   b   c   d   e   f   g   h
+//   1   .   .   .   .   .   .   .   .
+//   2  ( ) Ann  .   .  TOM  .  Ben  .
+//   3   .   .   .  KIM [G]  .   .   .
+//   4   .  ( )  .   .   .   .   .   .
+import ./grid { Square }
+import ./joins { Joins, Link }
+import ./playground { Child, Playground }
+
+pub const ann = Child { name: :ann, square: Square { column: 1, row: 1 }, is_defender: false }
+pub const ben = Child { name: :ben, square: Square { column: 6, row: 1 }, is_defender: false }
+pub const tom = Child { name: :tom, square: Square { column: 4, row: 1 }, is_defender: true }
+pub const kim = Child { name: :kim, square: Square { column: 3, row: 2 }, is_defender: true }
+
+pub fn yard() -> Playground {
+  Playground {
+    level: :small,
+    goal: Square { column: 4, row: 2 },
+    spots: [Square { column: 0, row: 1 }, Square { column: 1, row: 3 }],
+    children: [ann, ben, tom, kim],
+  }
+}
+
+// The top wraps to the bottom, and the sides are joined with a twist, as on a Klein bottle.
+pub fn klein_bottle() -> Joins {
+  var joins = Joins.empty(:small)
+  joins.join(0, Link { partner: 4, twist: :plain })
+  joins.join(1, Link { partner: 3, twist: :plain })
+  joins.join(2, Link { partner: 5, twist: :mirrored })
+  joins
+}
