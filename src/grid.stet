@@ -5,11 +5,13 @@
 pub const edge_length = 4
 pub const max_edges = 10
 
-// `roll` is how many squares a practice kick rolls.
-pub table Level | columns: Int | rows: Int | roll: Int {
-  small         | 8            | 4         | 9
-  medium        | 8            | 8         | 17
-  large         | 12           | 8         | 21
+// `roll` is how many squares a practice kick rolls. `defenders` are among the `children`. A scoring
+// shot goes through at least `wraps` edges.
+pub table Level | columns: Int | rows: Int | roll: Int | children: Int | defenders: Int
+    | wraps: Int {
+  small  | 8  | 4 | 9  | 8  | 3 | 2
+  medium | 8  | 8 | 17 | 14 | 5 | 3
+  large  | 12 | 8 | 21 | 20 | 7 | 4
 }
 
 // Edges are numbered clockwise from the top left corner.

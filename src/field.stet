@@ -1,0 +1,114 @@
+// A playground with its secret joins. The joins are private to this module, and nothing edits them.
+import random
+import ./grid { Ball, Level }
+import ./joins { Joins, Link, Twist }
+import ./playground { Child, Name, Playground, Report, Shot }
+
+const spot_count = 4
+
+// Few of the 32 shots may score, so that guessing doesn't pay.
+const max_scoring_shots = 2
+
+// The shortest scoring shot goes through at most this many more edges than its level asks for, so
+// that a person can follow it.
+const max_extra_wraps = 2
+
+pub type Field { pub readonly playground: Playground, joins: Joins, solution: Ball }
+  // Every edge has a partner.
+  claim @joins.level == @playground.level and @joins.is_complete()
+  // The player is allowed a shot that scores.
+  claim @playground.spots.has(@solution.square) and @joins.level.has(@solution.square)
+  claim @playground.shoot(@joins, @solution).ending is :goal
+
+// Returns none unless the solution really is one.
+pub fn Field.of(take playground: Playground, joins: Joins, solution: Ball) -> Field? {
+  if joins.level != playground.level or not joins.is_complete() { return none }
+  if not playground.spots.has(solution.square) or not joins.level.has(solution.square) {
+    return none
+  }
+
+  if playground.shoot(joins, solution).ending is not :goal { return none }
+  Field { playground, joins, solution }
+}
+
+// The same level and number always give the same field.
+pub fn Field.deal(level: Level, number: u64) -> Field {
+  claim result.playground.level == level
+
+  var rng = random.stream(number, Int(level))
+  loop {
+    joins = random_joins(level, edit rng)
+    playground = random_playground(level, edit rng)
+    solution = good_puzzle_solution(playground, joins) else continue
+    return Field.of(playground, joins, solution) else panic("the solution was just seen to score")
+  }
+}
+
+fn random_joins(level: Level, edit rng: random.Rng) -> Joins {
+  var edges = List.filled_by(level.edge_count(), edge => edge), joins = Joins.empty(level)
+  rng.shuffle(edit edges)
+  for pair in edges.chunks(2) {
+    joins.join(pair[0], Link { partner: pair[1], twist: Twist.all[rng.below(2)] })
+  }
+
+  joins
+}
+
+fn random_playground(level: Level, edit rng: random.Rng) -> Playground {
+  claim result.level == level
+
+  var squares = level.squares()
+  rng.shuffle(edit squares)
+  names = rng.sample(Name.all, level.children)
+  children = List.filled_by(level.children, at => {
+    Child {
+      name: names[at],
+      square: squares[1 + spot_count + at],
+      is_defender: at < level.defenders,
+    }
+  })
+
+  spots = squares[1..1 + spot_count].sorted_by(square => (square.column, square.row))
+  Playground { level, goal: squares[0], spots, children }
+}
+
+// Returns the shortest scoring shot, or none if there isn't one or the field would be dull.
+fn good_puzzle_solution(playground: Playground, joins: Joins) -> Ball? {
+  level = playground.level
+  scoring = scoring_shots(playground, joins)
+  shortest = try scoring.min_by(shot => shot.wraps(level))
+  if not (level.wraps <= shortest.wraps(level) <= level.wraps + max_extra_wraps) { return none }
+  if scoring.size > max_scoring_shots { return none }
+
+  // The twist and the defenders both have to matter.
+  if not shortest.path[..shortest.path.size - 1].any(ball => meets_mirror(joins, ball)) {
+    return none
+  }
+
+  if scoring_shots(Playground { ..playground, children: [] }, joins).size == scoring.size {
+    return none
+  }
+
+  shortest.path[0]
+}
+
+fn scoring_shots(playground: Playground, joins: Joins) -> List<Shot> {
+  playground.shots().map(kick => playground.shoot(joins, kick)).filter(shot => shot.ending is :goal)
+}
+
+fn meets_mirror(joins: Joins, ball: Ball) -> Bool {
+  joins.level.ahead(ball) is :edge(exit) and joins.links[exit.edge]?.twist == :mirrored
+}
+
+pub fn Field.practice(self, kick: Ball) -> Report {
+  require @playground.level.has(kick.square)
+
+  claim @playground.practice(@joins, kick) == result
+
+  @playground.practice(@joins, kick) else panic("a field's joins are complete")
+}
+
+// The secrets, which are for the end of the game.
+pub data Secrets { joins: Joins, solution: Ball }
+
+pub fn Field.secrets(self) -> Secrets { Secrets { joins: @joins, solution: @solution } }
