@@ -2,4 +2,4 @@
 # Runs the built program, $PROGRAM, in an empty folder.
 set -eu
 
-"$PROGRAM" | grep -q 'large: 10 edges'
+"$PROGRAM" --level large | grep -q navy
