@@ -31,6 +31,16 @@ pub fn Joins.is_complete(self) -> Bool {
   @links[..@level.edge_count()].all(link => link is not none)
 }
 
+// Lists each join once, by its lower edge.
+pub fn Joins.pairs(self) -> List<(Edge, Link)> {
+  var pairs = List<(Edge, Link)>()
+  for edge in 0..max_edges {
+    if @links[edge] is some(link) and edge < link.partner { pairs.push((edge, link)) }
+  }
+
+  pairs
+}
+
 // Separates the edge from its partner, if it has one.
 pub fn Joins.unjoin(edit self, edge: Edge) {
   link = @links[edge] else return

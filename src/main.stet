@@ -1,8 +1,12 @@
 // Football Without Edges: find out how a playground's edges are joined, and then score.
 import cli
-import ./drawing
+import io
+import system
+import ./command
 import ./field { Field }
+import ./game { Game }
 import ./grid { Level }
+import ./narration
 
 // Find out how a playground's edges are joined, and then score with one kick.
 data Options {
@@ -15,10 +19,26 @@ Options is cli.Cli { level as "-l --level", field as "-f --field N" }
 // Random fields get short numbers, which are easy to pass on.
 const random_fields = 100_000
 
+// Plays until the game or the input ends.
+fn run(edit game: Game, level: Level) {
+  is_typed = Terminal.is_terminal(:input)
+  while not game.is_over {
+    if is_typed { Console.print("\nYour move:") }
+    bytes = io.read_stdin_line(system.no_limit) else return
+    line = bytes.utf8_lossy()
+    if line.is_blank() { continue }
+    Console.print(game.play(command.parse(level, line)) catch mistake { mistake.advice })
+  }
+}
+
 fn main() -> u8 {
   options = cli.read<Options>("football") catch e { return cli.report(e) }
+  level = options.level
   number = options.field else u64(Random.below(random_fields))
-  field = Field.deal(options.level, number)
-  Console.print(drawing.draw(field.playground, []))
+  var game = Game.new(Field.deal(level, number))
+
+  Console.print("FOOTBALL WITHOUT EDGES: {level.name} field {number}\n")
+  Console.print("{narration.help(level)}\n\n{game.map()}")
+  run(edit game, level) catch e { return io.report(2, "football: {e}") }
   0
 }

@@ -1,0 +1,19 @@
+import ./grid { ball }
+
+expect parse(:small, "  KICK\tC3 Ne ") == :kick(ball(2, 2, :ne))
+expect parse(:large, "shoot l8 w") == :shoot(ball(11, 7, :w))
+
+expect parse(:small, "shoot c3") fails Mistake {
+  advice: "Give a square and a direction, as in: shoot c3 ne",
+}
+
+test "a square has to be on this level's playground" {
+  square = each("i1", "a5", "a0", "a-1", "3c", "é1", "a99999999999999999999")
+  expect parse(:small, "kick {square} n") fails Mistake { advice: "The squares go from a1 to h4." }
+}
+
+test "anything else is a mistake" {
+  expect parse(:small, each("", "kick a1 up", "kick a1 n 5", "quit now", "dance")) fails Mistake {
+    ..,
+  }
+}

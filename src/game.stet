@@ -1,0 +1,57 @@
+// One game: what the player has done so far, and the answer to each command.
+import ./command { Command, Mistake }
+import ./drawing
+import ./field { Field }
+import ./finale
+import ./grid { Ball }
+import ./names
+import ./narration
+import ./playground { Report }
+
+pub type Game { field: Field, reports: List<Report> = [], pub readonly is_over: Bool = false }
+  // What the player has been told is true of this field.
+  claim every report in @reports {
+    @field.playground.level.has(report.kick.square) and @field.practice(report.kick) == report
+  }
+
+pub fn Game.new(take field: Field) -> Game { Game { field } }
+
+// Returns the text to print.
+pub fn Game.play(edit self, command: Command) -> Text {
+  // The joins stay fixed, and they're only taken out when the game ends.
+  claim identical(@field, old @field)
+  claim if succeeds and not @is_over { Field.secrets never called }
+
+  match command {
+    :kick(kick) => @practice(kick)
+    :shoot(kick) => @shoot(kick)
+    :map => @map()
+    :help => narration.help(@field.playground.level)
+    :quit => {
+      @is_over = true
+      finale.after_giving_up(@field.playground, @field.secrets())
+    }
+  }
+}
+
+fn Game.practice(edit self, kick: Ball) -> Text {
+  report = @field.practice(kick)
+  @reports.push(report)
+  narration.report(@reports.size, report)
+}
+
+fn Game.shoot(edit self, kick: Ball) -> Text {
+  if not @field.playground.spots.has(kick.square) {
+    spots = @field.playground.spots.map(spot => names.square(spot)).join(", ")
+    fail Mistake { advice: "Take your shot from one of the ( ) spots: {spots}." }
+  }
+
+  @is_over = true
+  finale.after_shot(@field.playground, @field.secrets(), kick)
+}
+
+pub fn Game.map(self) -> Text {
+  var lines: List<Text> = [drawing.draw(@field.playground, []), narration.legend]
+  for at, report in @reports { lines.push(narration.report(at + 1, report)) }
+  lines.join("\n")
+}

@@ -1,0 +1,53 @@
+import ./grid { ball }
+import ./samples { klein_bottle, yard }
+
+fn sample_game() -> Game {
+  Game.new(Field.of(yard(), klein_bottle(), ball(0, 1, :w)) else panic("that shot scores"))
+}
+
+fn Game.say(edit self, line: Str) -> Text {
+  @play(command.parse(@field.playground.level, line)) catch mistake { mistake.advice }
+}
+
+test "a practice kick tells only the children and the stop, and the map remembers it" {
+  var game = sample_game()
+  expect game.say("kick f2 e") == "Kick 1, f2 e: passes Ben, KIM, and stops at g3."
+  expect game.say("kick a1 e") == "Kick 2, a1 e: passes nobody, and stops at b4."
+  expect game.say("map").lines().last_items(2) == [
+    "Kick 1, f2 e: passes Ben, KIM, and stops at g3.",
+    "Kick 2, a1 e: passes nobody, and stops at b4.",
+  ]
+}
+
+test "a goal ends the game with the path and the joins" {
+  var game = sample_game()
+  text = game.say("shoot a2 w")
+  expect game.is_over and text.contains("[G]──←───←───← 1")
+  expect text.ends_with("""
+      1  out by teal from a2, in by green at h3 w (mirrored)
+
+    GOAL! The ball wraps around the world 1 time, and rolls in.
+
+    The joins were:
+      red and pink, plain
+      blue and gold, plain
+      green and teal, mirrored
+    """)
+}
+
+test "a miss or giving up ends the game too, and names a scoring shot" {
+  (line, verdict) = each(
+    ("shoot a2 e", "No goal: TOM stops the ball at e2. A scoring shot was a2 w."),
+    ("shoot b4 e", "No goal: the ball comes all the way back to you. A scoring shot was a2 w."),
+    ("quit", "This shot would have scored: a2 w."),
+  )
+  var game = sample_game()
+  text = game.say(line)
+  expect game.is_over and text.contains(verdict) and text.contains("green and teal, mirrored")
+}
+
+test "a shot from the wrong square isn't used up" {
+  var game = sample_game()
+  expect game.say("shoot f3 w") == "Take your shot from one of the ( ) spots: a2, b4."
+  expect game == sample_game()
+}

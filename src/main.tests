@@ -1,0 +1,30 @@
+// These tests run the real main on a simulated machine.
+import server/scenarios { CommandResult, run_command }
+
+fn with_program(scene: fn()) { scenarios.run(main, autostart: false, scene) }
+
+test "a game goes on past mistakes, and stops reading after the shot" with scenarios {
+  with_program(() => {
+    result = run_command("-l small -f 1", input: "\ndance\r\nkick a1 e\nquit\nkick a2 e\n")
+    expect result.exit_code == 0 and result.stderr == ""
+    expect result.stdout.starts_with("FOOTBALL WITHOUT EDGES: small field 1\n")
+    expect result.stdout.contains("Type help to see them all.\nKick 1, a1 e: ")
+    expect result.stdout.contains("The joins were:") and not result.stdout.contains("Kick 2")
+  })
+}
+
+test "the end of the input reveals nothing" with scenarios {
+  with_program(() => {
+    result = run_command("", input: "kick a1 e")
+    expect result.exit_code == 0 and result.stdout.contains("Kick 1")
+    expect not result.stdout.contains("The joins were:")
+  })
+}
+
+test "a wrong option exits with 2" with scenarios {
+  with_program(() => {
+    for options in ["--level huge", "--field -1", "--field x"] {
+      expect run_command(options) is CommandResult { exit_code: 2, stdout: "", .. }
+    }
+  })
+}

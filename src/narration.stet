@@ -1,0 +1,49 @@
+// Puts the game into words.
+import ./grid { Edge, Level }
+import ./joins { Joins, Link }
+import ./names
+import ./playground { Report, Shot }
+
+pub const legend = "[G] goal   ( ) shooting spot   o post   Defenders' names are in CAPITALS."
+
+pub fn help(level: Level) -> Text {
+  """
+    Each colored edge is secretly joined to one other, so the ball never goes out.
+    Through a plain join, a ball that leaves near the post on its left comes back in
+    near the post on its left. A mirrored join swaps left and right. A ball that
+    hits a post bounces straight back. Work out the joins, then score with one shot.
+
+      kick c3 ne      Practice from any square: n, ne, e, se, s, sw, w or nw. The
+                      ball rolls {level.roll} squares, and nobody stops it. You hear who it
+                      passes and where it stops.
+      shoot c3 ne     Take your one shot, from a ( ) spot. The ball rolls until it
+                      scores, meets a defender or has gone all the way around.
+      map             See the playground and all that you've learned.
+      help, quit      Read this again, or give up and see the answer.
+    """
+}
+
+pub fn report(number: Int, report: Report) -> Text {
+  passed = report.passed.map(child => names.child(child)).join(", ")
+  heard = if passed.is_empty() { "nobody" } else { passed }
+  "Kick {number}, {names.kick(report.kick)}: passes {heard}, and stops at {names.square(report.stop)}."
+}
+
+pub fn join(edge: Edge, link: Link) -> Text {
+  "{names.edge(edge)} and {names.edge(link.partner)}, {link.twist.name}"
+}
+
+// One line for each wrap, numbered as in the drawing.
+pub fn wraps(joins: Joins, shot: Shot) -> List<Text> {
+  var lines = List<Text>()
+  for at in 1..shot.path.size {
+    :edge(exit) = joins.level.ahead(shot.path[at - 1]) else continue
+    link = joins.links[exit.edge] else panic("the ball went through this edge")
+    number = "{lines.size + 1}".pad_start(3)
+    out = "out by {names.edge(exit.edge)} from {names.square(shot.path[at - 1].square)}"
+    back = "in by {names.edge(link.partner)} at {names.kick(shot.path[at])}"
+    lines.push("{number}  {out}, {back}{if link.twist == :mirrored { " (mirrored)" } else { "" }}")
+  }
+
+  lines
+}
