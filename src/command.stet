@@ -1,24 +1,39 @@
 // Reads a line that the player typed.
-import ./grid { Ball, Heading, Level, Square }
+import ./grid { Ball, Edge, Heading, Level, Square }
+import ./joins { Link, Twist }
 import ./names
 
-pub type Command = kick(Ball) | shoot(Ball) | map | help | quit
+pub type Command =
+  | kick(Ball)
+  | join(Edge, Link)
+  | unjoin(Edge)
+  | plan(Ball)
+  | shoot(Ball)
+  | map
+  | help
+  | quit
 
 // A line that can't be played. It costs the player nothing.
 pub data Mistake { advice: Text }
 
-// Every square in the result is on this level's playground.
+// Every square and edge in the result is on this level's playground.
 pub fn parse(level: Level, line: Str) -> Command {
   lower = line.lower_ascii()
   match lower.words().list() {
     ["kick", square, heading] => :kick(parse_kick(level, square, heading))
+    ["join", first, second] => parse_join(level, first, second, "plain")
+    ["join", first, second, twist] => parse_join(level, first, second, twist)
+    ["unjoin", edge] => :unjoin(parse_edge(level, edge))
+    ["plan", square, heading] => :plan(parse_kick(level, square, heading))
     ["shoot", square, heading] => :shoot(parse_kick(level, square, heading))
     ["map"] => :map
     ["help"] => :help
     ["quit"] => :quit
-    [verb, ..] if verb is "kick" | "shoot" => {
+    [verb, ..] if verb is "kick" | "plan" | "shoot" => {
       fail Mistake { advice: "Give a square and a direction, as in: {verb} c3 ne" }
     }
+    ["join", ..] => fail Mistake { advice: "Give two edges, as in: join red blue mirrored" }
+    ["unjoin", ..] => fail Mistake { advice: "Give one edge, as in: unjoin red" }
     else => fail Mistake { advice: "I don't know that command. Type help to see them all." }
   }
 }
@@ -33,4 +48,21 @@ fn parse_kick(level: Level, square_name: Str, heading_name: Str) -> Ball {
     else fail Mistake { advice: "The directions are n, ne, e, se, s, sw, w and nw. North is up." }
 
   Ball { square, heading }
+}
+
+fn parse_join(level: Level, first: Str, second: Str, twist_name: Str) -> Command {
+  edge = parse_edge(level, first)
+  partner = parse_edge(level, second)
+  if edge == partner {
+    fail Mistake { advice: "An edge is never joined to itself." }
+  }
+
+  twist = Twist.from_name(twist_name) else fail Mistake { advice: "A join is plain or mirrored." }
+  :join(edge, Link { partner, twist })
+}
+
+fn parse_edge(level: Level, name: Str) -> Edge {
+  colors = List.filled_by(level.edge_count(), edge => names.edge(edge))
+  colors.find_where(color => color == name)
+    else fail Mistake { advice: "The edges are {colors.join(", ")}." }
 }

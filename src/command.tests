@@ -17,3 +17,17 @@ test "anything else is a mistake" {
     ..,
   }
 }
+
+test "a join is between two different edges of this playground" {
+  expect parse(:small, "join red teal") == :join(0, Link { partner: 5, twist: :plain })
+  expect parse(:large, "join navy blue mirrored") == :join(9, Link { partner: 1, twist: :mirrored })
+  line = each(
+    "join red red",
+    "join red navy",
+    "join red blue twisted",
+    "join red",
+    "unjoin",
+    "unjoin plum",
+  )
+  expect parse(:small, line) fails Mistake { .. }
+}

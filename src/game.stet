@@ -4,17 +4,25 @@ import ./drawing
 import ./field { Field }
 import ./finale
 import ./grid { Ball }
+import ./joins { Joins }
 import ./names
 import ./narration
-import ./playground { Report }
+import ./playground { Playground, Report }
 
-pub type Game { field: Field, reports: List<Report> = [], pub readonly is_over: Bool = false }
+pub type Game {
+  field: Field,
+  reports: List<Report> = [],
+  notes: Joins,  // how the player thinks that the edges are joined
+  pub readonly is_over: Bool = false,
+}
   // What the player has been told is true of this field.
   claim every report in @reports {
     @field.playground.level.has(report.kick.square) and @field.practice(report.kick) == report
   }
 
-pub fn Game.new(take field: Field) -> Game { Game { field } }
+pub fn Game.new(take field: Field) -> Game {
+  Game { notes: Joins.empty(field.playground.level), field }
+}
 
 // Returns the text to print.
 pub fn Game.play(edit self, command: Command) -> Text {
@@ -24,12 +32,21 @@ pub fn Game.play(edit self, command: Command) -> Text {
 
   match command {
     :kick(kick) => @practice(kick)
+    :join(edge, link) => {
+      @notes.join(edge, link)
+      narration.notes(@notes)
+    }
+    :unjoin(edge) => {
+      @notes.unjoin(edge)
+      narration.notes(@notes)
+    }
+    :plan(kick) => plan(@field.playground, @notes, kick)
     :shoot(kick) => @shoot(kick)
     :map => @map()
     :help => narration.help(@field.playground.level)
     :quit => {
       @is_over = true
-      finale.after_giving_up(@field.playground, @field.secrets())
+      finale.after_giving_up(@field.playground, @field.secrets(), @notes)
     }
   }
 }
@@ -40,6 +57,22 @@ fn Game.practice(edit self, kick: Ball) -> Text {
   narration.report(@reports.size, report)
 }
 
+// Draws what a shot would do if the player's notes were right.
+fn plan(playground: Playground, notes: Joins, kick: Ball) -> Text {
+  shot = playground.shoot(notes, kick)
+  outcome = match shot.ending {
+    :goal => "it rolls into the goal"
+    :blocked(child) => "{names.child(child)} stops it at {names.square(child.square)}"
+    :lap => "it comes all the way back to you"
+    :unjoined(edge) => "it reaches {names.edge(edge)}, which you haven't joined yet"
+  }
+
+  var lines: List<Text> = [drawing.draw(playground, shot.path)]
+  lines += narration.wraps(notes, shot)
+  lines.push("Going by your joins, {outcome}.")
+  lines.join("\n")
+}
+
 fn Game.shoot(edit self, kick: Ball) -> Text {
   if not @field.playground.spots.has(kick.square) {
     spots = @field.playground.spots.map(spot => names.square(spot)).join(", ")
@@ -47,11 +80,12 @@ fn Game.shoot(edit self, kick: Ball) -> Text {
   }
 
   @is_over = true
-  finale.after_shot(@field.playground, @field.secrets(), kick)
+  finale.after_shot(@field.playground, @field.secrets(), @notes, kick)
 }
 
 pub fn Game.map(self) -> Text {
   var lines: List<Text> = [drawing.draw(@field.playground, []), narration.legend]
   for at, report in @reports { lines.push(narration.report(at + 1, report)) }
+  if not @notes.pairs().is_empty() { lines.push(narration.notes(@notes)) }
   lines.join("\n")
 }

@@ -21,6 +21,8 @@ test "a practice kick tells only the children and the stop, and the map remember
 
 test "a goal ends the game with the path and the joins" {
   var game = sample_game()
+  _ = game.say("join pink red")
+  _ = game.say("join blue gold mirrored")
   text = game.say("shoot a2 w")
   expect game.is_over and text.contains("[G]──←───←───← 1")
   expect text.ends_with("""
@@ -29,9 +31,9 @@ test "a goal ends the game with the path and the joins" {
     GOAL! The ball wraps around the world 1 time, and rolls in.
 
     The joins were:
-      red and pink, plain
-      blue and gold, plain
-      green and teal, mirrored
+      red and pink, plain        (you had it)
+      blue and gold, plain       (you had the wrong twist)
+      green and teal, mirrored   (not noted)
     """)
 }
 
@@ -50,4 +52,30 @@ test "a shot from the wrong square isn't used up" {
   var game = sample_game()
   expect game.say("shoot f3 w") == "Take your shot from one of the ( ) spots: a2, b4."
   expect game == sample_game()
+}
+
+test "a new join replaces the ones that it clashes with" {
+  var game = sample_game()
+  _ = game.say("join red blue")
+  expect game.say("join teal gold mirrored")
+    == "Your joins: red and blue, plain; gold and teal, mirrored."
+  expect game.say("join blue gold") == "Your joins: blue and gold, plain."
+  expect game.say("map").ends_with("Your joins: blue and gold, plain.")
+  expect game.say("unjoin gold") == "You have no joins noted."
+}
+
+test "a plan follows the player's joins, right or wrong" {
+  var game = sample_game()
+  expect game.say("plan a2 w").ends_with("it reaches teal, which you haven't joined yet.")
+  _ = game.say("join teal green")
+  expect game.say("plan a2 w").ends_with("Going by your joins, TOM stops it at e2.")
+  _ = game.say("join teal green mirrored")
+  expect game.say("plan a2 w").ends_with("Going by your joins, it rolls into the goal.")
+  expect not game.is_over
+}
+
+test "a wrong pairing is marked on both of the joins that it touches" {
+  var game = sample_game()
+  _ = game.say("join pink gold")
+  expect game.say("quit").count("(you had another pairing)") == 2
 }

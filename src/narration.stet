@@ -16,6 +16,9 @@ pub fn help(level: Level) -> Text {
       kick c3 ne      Practice from any square: n, ne, e, se, s, sw, w or nw. The
                       ball rolls {level.roll} squares, and nobody stops it. You hear who it
                       passes and where it stops.
+      join red blue   Note a join that you believe in. Add "mirrored" for a twist.
+      unjoin red      Take one back.
+      plan c3 ne      Draw a shot from any square, going by the joins that you noted.
       shoot c3 ne     Take your one shot, from a ( ) spot. The ball rolls until it
                       scores, meets a defender or has gone all the way around.
       map             See the playground and all that you've learned.
@@ -31,6 +34,11 @@ pub fn report(number: Int, report: Report) -> Text {
 
 pub fn join(edge: Edge, link: Link) -> Text {
   "{names.edge(edge)} and {names.edge(link.partner)}, {link.twist.name}"
+}
+
+pub fn notes(notes: Joins) -> Text {
+  joins = notes.pairs().map(((edge, link)) => join(edge, link))
+  if joins.is_empty() { "You have no joins noted." } else { "Your joins: {joins.join("; ")}." }
 }
 
 // One line for each wrap, numbered as in the drawing.
