@@ -1,0 +1,74 @@
+// Works out what the practice kicks have shown, by trying every way to join the edges. There are at
+// most 30,240. Nothing here can see a field's real joins.
+import ./grid { Edge, max_edges }
+import ./joins { Joins, Link }
+import ./playground { Playground, Report }
+
+// These joins are complete, and would have given exactly these reports.
+pub spec fn explains(joins: Joins, playground: Playground, reports: [Report]) -> Bool {
+  joins.level == playground.level and joins.is_complete() and every report in reports {
+    joins.level.has(report.kick.square) and playground.practice(joins, report.kick) == report
+  }
+}
+
+// Returns all the joins that the field might have, as far as the reports show.
+pub fn candidates(playground: Playground, reports: [Report]) -> List<Joins> {
+  require every report in reports { playground.level.has(report.kick.square) }
+
+  claim every joins in result { explains(joins, playground, reports) }
+  claim every joins: Joins {
+    if explains(joins, playground, reports) { result.has(joins) }
+  }
+
+  completions(Joins.empty(playground.level)).filter(joins => {
+    reports.all(report => playground.practice(joins, report.kick) == report)
+  })
+}
+
+spec fn completes(full: Joins, partial: Joins) -> Bool {
+  full.level == partial.level and full.is_complete() and every edge in 0..max_edges {
+    partial.links[edge] is none or partial.links[edge] == full.links[edge]
+  }
+}
+
+// Returns every way to join the edges that are still free.
+fn completions(partial: Joins) -> List<Joins> {
+  claim every full in result { full.level == partial.level and full.is_complete() }
+  claim every full: Joins {
+    if completes(full, partial) { result.has(full) }
+  }
+
+  count = partial.level.edge_count()
+  edge = partial.links[..count].find_where(link => link is none) else return [partial]
+  var found = List<Joins>()
+  for partner in 0..count {
+    invariant every full in found { full.level == partial.level and full.is_complete() }
+    invariant every full: Joins {
+      if completes(full, partial) and full.links[edge] is some(link) and link.partner < partner {
+        found.has(full)
+      }
+    }
+
+    if partner == edge or partial.links[partner] is not none { continue }
+    found += completions(with_join(partial, edge, Link { partner, twist: :plain }))
+    found += completions(with_join(partial, edge, Link { partner, twist: :mirrored }))
+  }
+
+  found
+}
+
+fn with_join(partial: Joins, edge: Edge, link: Link) -> Joins {
+  require edge != link.partner,
+    edge < partial.level.edge_count(),
+    link.partner < partial.level.edge_count()
+  require partial.links[edge] is none, partial.links[link.partner] is none
+
+  claim result.level == partial.level
+  claim every full: Joins {
+    if completes(full, partial) and full.links[edge] == link { completes(full, result) }
+  }
+
+  var joins = partial
+  joins.join(edge, link)
+  joins
+}
