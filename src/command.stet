@@ -9,6 +9,7 @@ pub type Command =
   | unjoin(Edge)
   | plan(Ball)
   | shoot(Ball)
+  | hint
   | map
   | help
   | quit
@@ -26,6 +27,7 @@ pub fn parse(level: Level, line: Str) -> Command {
     ["unjoin", edge] => :unjoin(parse_edge(level, edge))
     ["plan", square, heading] => :plan(parse_kick(level, square, heading))
     ["shoot", square, heading] => :shoot(parse_kick(level, square, heading))
+    ["hint"] => :hint
     ["map"] => :map
     ["help"] => :help
     ["quit"] => :quit

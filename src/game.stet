@@ -1,4 +1,5 @@
 // One game: what the player has done so far, and the answer to each command.
+import ./coach { Hint }
 import ./command { Command, Mistake }
 import ./drawing
 import ./field { Field }
@@ -42,6 +43,7 @@ pub fn Game.play(edit self, command: Command) -> Text {
     }
     :plan(kick) => plan(@field.playground, @notes, kick)
     :shoot(kick) => @shoot(kick)
+    :hint => narration.hint(@hint())
     :map => @map()
     :help => narration.help(@field.playground.level)
     :quit => {
@@ -55,6 +57,19 @@ fn Game.practice(edit self, kick: Ball) -> Text {
   report = @field.practice(kick)
   @reports.push(report)
   narration.report(@reports.size, report)
+}
+
+fn Game.hint(self) -> Hint {
+  claim coach.is_true(result, @field.playground, @field.secrets().joins)
+
+  coach.hint(@field.playground, @reports, @notes)
+}
+
+// Two games that look the same to the player get the same hint, whatever their secret joins.
+pub proof fn hints_ignore_the_secrets(a: Game, b: Game) {
+  require a.field.playground == b.field.playground, a.reports == b.reports, a.notes == b.notes
+
+  claim a.hint() == b.hint()
 }
 
 // Draws what a shot would do if the player's notes were right.

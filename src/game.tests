@@ -1,4 +1,4 @@
-import ./grid { ball }
+import ./grid { Heading, Level, ball }
 import ./samples { klein_bottle, yard }
 
 fn sample_game() -> Game {
@@ -78,4 +78,43 @@ test "a wrong pairing is marked on both of the joins that it touches" {
   var game = sample_game()
   _ = game.say("join pink gold")
   expect game.say("quit").count("(you had another pairing)") == 2
+}
+
+test "the coach corrects a note, gives a join, and then the shot" {
+  var game = sample_game()
+  _ = game.say("join green teal")
+  expect game.say("hint").starts_with("Coach: No shot is sure to score yet. Try: kick ")
+
+  _ = game.say("kick f2 e")
+  expect game.say("hint") == "Coach: Your kicks rule out green and teal, plain. Try: unjoin green"
+  _ = game.say("unjoin green")
+  expect game.say("hint")
+    == "Coach: Your kicks leave green only one choice. Try: join green teal mirrored"
+  _ = game.say("join green teal mirrored")
+  expect game.say("hint") == "Coach: You've heard enough to be sure of a goal. Try: shoot a2 w"
+}
+
+test "doing what the coach says always scores, whatever came before" (
+  level: Level,
+  number: u64,
+  first_kick: (u8, Heading)?,
+  guess: (u8, u8),
+) {
+  set_time_limit(120s)
+  var game = Game.new(Field.deal(level, number)), text = ""
+  if first_kick is some((at, heading)) {
+    squares = level.squares()
+    _ = game.play(:kick(Ball { square: squares[at % squares.size], heading }))
+  }
+
+  _ = game.say("join {names.edge(guess.0 % 6)} {names.edge(guess.1 % 6)}")
+
+  // There can be one note to take back, a kick and a note for each join, and the shot.
+  for _ in 0..level.edge_count() + 2 {
+    (_, some(advice)) = game.say("hint").cut_text("Try: ") else panic("a hint ends with a command")
+    text = game.say(advice)
+    if game.is_over { break }
+  }
+
+  expect text.contains("GOAL!")
 }

@@ -1,4 +1,5 @@
 // Puts the game into words.
+import ./coach { Hint }
 import ./grid { Edge, Level }
 import ./joins { Joins, Link }
 import ./names
@@ -21,6 +22,7 @@ pub fn help(level: Level) -> Text {
       plan c3 ne      Draw a shot from any square, going by the joins that you noted.
       shoot c3 ne     Take your one shot, from a ( ) spot. The ball rolls until it
                       scores, meets a defender or has gone all the way around.
+      hint            Ask the coach, who knows only what your kicks have shown.
       map             See the playground and all that you've learned.
       help, quit      Read this again, or give up and see the answer.
     """
@@ -39,6 +41,19 @@ pub fn join(edge: Edge, link: Link) -> Text {
 pub fn notes(notes: Joins) -> Text {
   joins = notes.pairs().map(((edge, link)) => join(edge, link))
   if joins.is_empty() { "You have no joins noted." } else { "Your joins: {joins.join("; ")}." }
+}
+
+pub fn hint(hint: Hint) -> Text {
+  match hint {
+    :ruled_out(edge, link) =>
+      "Coach: Your kicks rule out {join(edge, link)}. Try: unjoin {names.edge(edge)}"
+    :certain(edge, link) => {
+      edges = "{names.edge(edge)} {names.edge(link.partner)}"
+      "Coach: Your kicks leave {names.edge(edge)} only one choice. Try: join {edges} {link.twist.name}"
+    }
+    :shoot(kick) => "Coach: You've heard enough to be sure of a goal. Try: shoot {names.kick(kick)}"
+    :practice(kick) => "Coach: No shot is sure to score yet. Try: kick {names.kick(kick)}"
+  }
 }
 
 // One line for each wrap, numbered as in the drawing.

@@ -122,5 +122,7 @@ pub fn Shot.wraps(self, level: Level) -> Int {
 
 // Every shot that the player is allowed to take.
 pub fn Playground.shots(self) -> List<Ball> {
+  claim every kick in result { @spots.has(kick.square) }
+
   @spots.flat_map(square => Heading.all.map(heading => Ball { square, heading }))
 }

@@ -1,0 +1,73 @@
+// Gives hints. The coach is handed only what the player has: the playground, the reports of the
+// practice kicks and the player's own notes.
+import random
+import ./deduction { candidates, explains }
+import ./grid { Ball, Edge, Heading }
+import ./joins { Joins, Link }
+import ./playground { Playground, Report }
+
+// Practice kicks are compared on this many candidates, which keeps a hint quick.
+const sample_size = 200
+
+pub type Hint =
+  | ruled_out(Edge, Link)  // one of the player's notes can't be right
+  | certain(Edge, Link)    // a join that's missing from the notes
+  | shoot(Ball)
+  | practice(Ball)
+
+pub spec fn is_true(hint: Hint, playground: Playground, joins: Joins) -> Bool {
+  match hint {
+    :ruled_out(edge, link) => joins.links[edge] != link
+    :certain(edge, link) => joins.links[edge] == link
+    :shoot(kick) => playground.spots.has(kick.square)
+      and joins.level.has(kick.square)
+      and playground.shoot(joins, kick).ending is :goal
+    :practice(_) => true
+  }
+}
+
+pub fn hint(playground: Playground, reports: [Report], notes: Joins) -> Hint {
+  require every report in reports { playground.level.has(report.kick.square) }
+
+  // The hint is true however the edges are joined, so long as that fits the reports.
+  claim every joins: Joins {
+    if explains(joins, playground, reports) { is_true(result, playground, joins) }
+  }
+
+  possible = candidates(playground, reports)
+  for (edge, link) in notes.pairs() {
+    if possible.all(joins => joins.links[edge] != link) { return :ruled_out(edge, link) }
+  }
+
+  example = possible.first() else panic("the real joins always fit the reports")
+  for (edge, link) in example.pairs() {
+    if notes.links[edge] != link and possible.all(joins => joins.links[edge] == link) {
+      return :certain(edge, link)
+    }
+  }
+
+  for kick in playground.shots() {
+    if possible.all(joins => playground.shoot(joins, kick).ending is :goal) { return :shoot(kick) }
+  }
+
+  :practice(most_telling_kick(playground, possible))
+}
+
+// Returns the kick that should leave the fewest candidates. It's always a straight one, since a
+// diagonal kick wraps too often for a person to follow.
+fn most_telling_kick(playground: Playground, possible: [Joins]) -> Ball {
+  var rng = random.new(0)
+  sample = rng.sample(possible, sample_size)
+  kicks = playground.level.squares().flat_map(square => {
+    [Heading.n, :e, :s, :w].map(heading => Ball { square, heading })
+  })
+
+  kicks.min_by(kick => pairs_that_sound_alike(playground, sample, kick))
+    else panic("there are squares")
+}
+
+fn pairs_that_sound_alike(playground: Playground, sample: [Joins], kick: Ball) -> Int {
+  var counts = Map<Report?, Int>()
+  for joins in sample { counts.increment(playground.practice(joins, kick)) }
+  counts.values().sum(count => count * (count - 1) / 2)
+}
