@@ -13,6 +13,9 @@ const max_scoring_shots = 2
 // that a person can follow it.
 const max_extra_wraps = 2
 
+// How many other sets of joins a scoring shot is tried under.
+const bet_trials = 40
+
 pub type Field { pub readonly playground: Playground, joins: Joins, solution: Ball }
   // Every edge has a partner.
   claim @joins.level == @playground.level and @joins.is_complete()
@@ -39,7 +42,7 @@ pub fn Field.deal(level: Level, number: u64) -> Field {
   loop {
     joins = random_joins(level, edit rng)
     playground = random_playground(level, edit rng)
-    solution = good_puzzle_solution(playground, joins) else continue
+    solution = good_puzzle_solution(playground, joins, edit rng) else continue
     return Field.of(playground, joins, solution) else panic("the solution was just seen to score")
   }
 }
@@ -73,7 +76,7 @@ fn random_playground(level: Level, edit rng: random.Rng) -> Playground {
 }
 
 // Returns the shortest scoring shot, or none if there isn't one or the field would be dull.
-fn good_puzzle_solution(playground: Playground, joins: Joins) -> Ball? {
+fn good_puzzle_solution(playground: Playground, joins: Joins, edit rng: random.Rng) -> Ball? {
   level = playground.level
   scoring = scoring_shots(playground, joins)
   shortest = try scoring.min_by(shot => shot.wraps(level))
@@ -89,7 +92,22 @@ fn good_puzzle_solution(playground: Playground, joins: Joins) -> Ball? {
     return none
   }
 
+  if scoring.any(shot => is_good_bet(playground, shot.path[0], edit rng)) { return none }
+
   shortest.path[0]
+}
+
+// Some shots score under many joins, or even all, such as one whose lap would come back through the
+// goal. Those need no probing.
+fn is_good_bet(playground: Playground, kick: Ball, edit rng: random.Rng) -> Bool {
+  var goals = 0
+  for _ in 0..bet_trials {
+    if playground.shoot(random_joins(playground.level, edit rng), kick).ending is :goal {
+      goals += 1
+    }
+  }
+
+  goals > bet_trials / 4
 }
 
 fn scoring_shots(playground: Playground, joins: Joins) -> List<Shot> {

@@ -1,3 +1,4 @@
+import ./deduction
 import ./grid { ball }
 import ./samples { klein_bottle, yard }
 
@@ -39,4 +40,15 @@ test "one or two shots score, and only by wrapping around" (level: Level, number
   }
 
   expect 1 <= goals <= 2
+}
+
+// Small fields 110, 144 and 226 once had such a shot.
+test "no shot is sure to score before the first practice kick" {
+  for number in 0..300 {
+    playground = Field.deal(:small, u64(number)).playground
+    possible = deduction.candidates(playground, [])
+    for kick in playground.shots() {
+      expect possible.any(joins => playground.shoot(joins, kick).ending is not :goal)
+    }
+  }
 }
