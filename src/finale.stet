@@ -35,7 +35,7 @@ pub fn after_giving_up(playground: Playground, secrets: Secrets, notes: Joins) -
 
 fn show(playground: Playground, joins: Joins, notes: Joins, shot: Shot, verdict: Str) -> Text {
   var lines: List<Text> = [drawing.draw(playground, shot.path)]
-  lines += narration.wraps(joins, shot)
+  lines += narration.journey(joins, shot)
   lines.push("\n{verdict}\n\nThe joins were:")
   for (edge, link) in joins.pairs() {
     lines.push("  {narration.join(edge, link).pad_end(27)}{mark(notes, edge, link)}")

@@ -83,7 +83,7 @@ fn plan(playground: Playground, notes: Joins, kick: Ball) -> Text {
   }
 
   var lines: List<Text> = [drawing.draw(playground, shot.path)]
-  lines += narration.wraps(notes, shot)
+  lines += narration.journey(notes, shot)
   lines.push("Going by your joins, {outcome}.")
   lines.join("\n")
 }

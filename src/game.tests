@@ -118,3 +118,11 @@ test "doing what the coach says always scores, whatever came before" (
 
   expect text.contains("GOAL!")
 }
+
+test "a plan says when the ball hits a post" {
+  var game = sample_game()
+  expect game.say("plan a1 se").ends_with("""
+    The ball hits a post, and bounces straight back.
+    Going by your joins, it comes all the way back to you.
+    """)
+}

@@ -56,8 +56,9 @@ pub fn hint(hint: Hint) -> Text {
   }
 }
 
-// One line for each wrap, numbered as in the drawing.
-pub fn wraps(joins: Joins, shot: Shot) -> List<Text> {
+// One line for each wrap, numbered as in the drawing, and one if the ball hits a post. A ball that
+// hits one only ever rolls between two posts, so it has no wraps.
+pub fn journey(joins: Joins, shot: Shot) -> List<Text> {
   var lines = List<Text>()
   for at in 1..shot.path.size {
     :edge(exit) = joins.level.ahead(shot.path[at - 1]) else continue
@@ -66,6 +67,10 @@ pub fn wraps(joins: Joins, shot: Shot) -> List<Text> {
     out = "out by {names.edge(exit.edge)} from {names.square(shot.path[at - 1].square)}"
     back = "in by {names.edge(link.partner)} at {names.kick(shot.path[at])}"
     lines.push("{number}  {out}, {back}{if link.twist == :mirrored { " (mirrored)" } else { "" }}")
+  }
+
+  if shot.path[..shot.path.size - 1].any(ball => joins.level.ahead(ball) is :post) {
+    lines.push("The ball hits a post, and bounces straight back.")
   }
 
   lines
