@@ -46,11 +46,26 @@ pub fn hint(playground: Playground, reports: [Report], notes: Joins) -> Hint {
     }
   }
 
-  for kick in playground.shots() {
-    if possible.all(joins => playground.shoot(joins, kick).ending is :goal) { return :shoot(kick) }
-  }
-
+  if sure_shot(playground, possible) is some(kick) { return :shoot(kick) }
   :practice(most_telling_kick(playground, possible))
+}
+
+// Counts the practice kicks that the coach would take on these joins before being sure of a goal.
+// It's for the end of the game, when the joins are no longer secret.
+pub fn kicks_needed(playground: Playground, joins: Joins) -> Int {
+  var reports = List<Report>()
+  loop {
+    possible = candidates(playground, reports)
+    if sure_shot(playground, possible) is not none { return reports.size }
+    kick = most_telling_kick(playground, possible)
+    reports.push(playground.practice(joins, kick) else panic("a field's joins are complete"))
+  }
+}
+
+fn sure_shot(playground: Playground, possible: [Joins]) -> Ball? {
+  playground.shots().first_where(kick => {
+    possible.all(joins => playground.shoot(joins, kick).ending is :goal)
+  })
 }
 
 // Returns the kick that should leave the fewest candidates. It's always a straight one, since a

@@ -14,6 +14,7 @@ pub type Game {
   field: Field,
   reports: List<Report> = [],
   notes: Joins,  // how the player thinks that the edges are joined
+  hints: Size = 0,
   pub readonly is_over: Bool = false,
 }
   // What the player has been told is true of this field.
@@ -43,7 +44,10 @@ pub fn Game.play(edit self, command: Command) -> Text {
     }
     :plan(kick) => plan(@field.playground, @notes, kick)
     :shoot(kick) => @shoot(kick)
-    :hint => narration.hint(@hint())
+    :hint => {
+      @hints += 1
+      narration.hint(@hint())
+    }
     :map => @map()
     :help => narration.help(@field.playground.level)
     :quit => {
@@ -95,7 +99,10 @@ fn Game.shoot(edit self, kick: Ball) -> Text {
   }
 
   @is_over = true
-  finale.after_shot(@field.playground, @field.secrets(), @notes, kick)
+  secrets = @field.secrets()
+  ending = finale.after_shot(@field.playground, secrets, @notes, kick)
+  par = coach.kicks_needed(@field.playground, secrets.joins)
+  "{ending}\n\n{narration.tally(@reports.size, @hints, par)}"
 }
 
 pub fn Game.map(self) -> Text {

@@ -9,6 +9,13 @@ fn Game.say(edit self, line: Str) -> Text {
   @play(command.parse(@field.playground.level, line)) catch mistake { mistake.advice }
 }
 
+// Returns the command that the coach suggests.
+fn Game.ask_coach(edit self) -> Text {
+  hint = @say("hint")
+  (_, some(advice)) = hint.cut_text("Try: ") else panic("a hint ends with a command")
+  advice
+}
+
 test "a practice kick tells only the children and the stop, and the map remembers it" {
   var game = sample_game()
   expect game.say("kick f2 e") == "Kick 1, f2 e: passes Ben, KIM, and stops at g3."
@@ -34,6 +41,8 @@ test "a goal ends the game with the path and the joins" {
       red and pink, plain        (you had it)
       blue and gold, plain       (you had the wrong twist)
       green and teal, mirrored   (not noted)
+
+    You used 0 practice kicks and 0 hints. The coach needs 1 kick here.
     """)
 }
 
@@ -111,7 +120,7 @@ test "doing what the coach says always scores, whatever came before" (
 
   // There can be one note to take back, a kick and a note for each join, and the shot.
   for _ in 0..level.edge_count() + 2 {
-    (_, some(advice)) = game.say("hint").cut_text("Try: ") else panic("a hint ends with a command")
+    advice = game.ask_coach()
     text = game.say(advice)
     if game.is_over { break }
   }
@@ -125,4 +134,16 @@ test "a plan says when the ball hits a post" {
     The ball hits a post, and bounces straight back.
     Going by your joins, it comes all the way back to you.
     """)
+}
+
+test "a player who follows the coach from the start takes as many kicks as the coach" {
+  var game = Game.new(Field.deal(each(Level.all), 1)), text = "", kicks = 0, hints = 0
+  while not game.is_over {
+    advice = game.ask_coach()
+    hints += 1
+    if advice.starts_with("kick") { kicks += 1 }
+    text = game.say(advice)
+  }
+
+  expect text.ends_with(narration.tally(kicks, hints, kicks))
 }

@@ -75,3 +75,9 @@ pub fn journey(joins: Joins, shot: Shot) -> List<Text> {
 
   lines
 }
+
+pub fn tally(kicks: Int, hints: Int, coach_kicks: Int) -> Text {
+  used =
+    "{kicks.with_noun("practice kick", "practice kicks")} and {hints.with_noun("hint", "hints")}"
+  "You used {used}. The coach needs {coach_kicks.with_noun("kick", "kicks")} here."
+}
