@@ -1,5 +1,38 @@
 #!/bin/sh
-# Runs the built program, $PROGRAM, in an empty folder.
+# Plays the built program, $PROGRAM, in an empty folder.
 set -eu
 
-"$PROGRAM" --level large | grep -q navy
+# Does whatever the coach says, a line at a time over pipes, so each answer has to arrive before the
+# next command is sent.
+follow_coach() {
+  rm -f to_game from_game
+  mkfifo to_game from_game
+  "$PROGRAM" --level "$1" --field "$2" < to_game > from_game &
+  exec 3> to_game 4< from_game
+  echo hint >&3
+  while IFS= read -r line <&4; do
+    printf '%s\n' "$line"
+    case $line in
+      *"Try: shoot "*) echo "${line##*Try: }" >&3 ;;
+      *"Try: "*) printf '%s\nhint\n' "${line##*Try: }" >&3 ;;
+    esac
+  done > out
+  exec 3>&- 4<&-
+  wait $!
+  grep -q '^GOAL!' out || { echo "no goal on $1 field $2:"; cat out; exit 1; }
+}
+
+for level in small medium large; do
+  for field in 0 1 2 3 4 18446744073709551615; do follow_coach "$level" "$field"; done
+done
+
+# A long game, with a very long line and one that isn't UTF-8.
+{
+  head -c 200000 /dev/zero | tr '\0' x
+  printf '\n\377\376\n'
+  yes 'kick a2 e' | head -n 2000
+  printf 'hint\nmap\nquit\n'
+} | "$PROGRAM" --level large --field 1 > out
+[ "$(grep -c "^I don't know that command" out)" = 2 ]
+[ "$(grep -c '^Kick 2000, a2 e' out)" = 2 ]
+grep -q '^The joins were:' out
