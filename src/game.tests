@@ -147,3 +147,8 @@ test "a player who follows the coach from the start takes as many kicks as the c
 
   expect text.ends_with(narration.tally(kicks, hints, kicks))
 }
+
+test "the help and the legend fit in 80 columns" {
+  text = "{narration.help(:large)}\n{narration.legend}"
+  expect text.lines().all(line => line.char_count() <= 80)
+}

@@ -19,7 +19,8 @@ pub fn help(level: Level) -> Text {
                       passes and where it stops.
       join red blue   Note a join that you believe in. Add "mirrored" for a twist.
       unjoin red      Take one back.
-      plan c3 ne      Draw a shot from any square, going by the joins that you noted.
+      plan c3 ne      Draw a shot from any square, going by your own joins. A kick
+                      can be retraced backward, so try planning from the goal.
       shoot c3 ne     Take your one shot, from a ( ) spot. The ball rolls until it
                       scores, meets a defender or has gone all the way around.
       hint            Ask the coach, who knows only what your kicks have shown.
