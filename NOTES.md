@@ -12,3 +12,13 @@
 4. A practice kick tells me only which children the ball passed, in order, and where it stopped, and that's the truth.
 5. A hint uses only what my practice kicks have shown, and never tells me something false.
 6. Every field has a scoring shot, and no shot scores without wrapping around the world.
+
+## Other rules
+- A practice kick names a child each time the ball gets to their square, including the last square and a bounce off a post, but not for standing where the kick starts. It rolls past defenders, and the goal isn't mentioned.
+- Only defenders stop a shot. One that meets neither a defender nor the goal misses when it's back at its start, on the same heading.
+- A scoring shot goes through at least 2, 3 or 4 edges, by level, and the shortest one goes through a mirrored join.
+- The same level and number always give the same field.
+- Noting a join drops any earlier notes on its two edges.
+- A line that can't be played, such as a shot from the wrong square, costs nothing. Case and blank lines are ignored.
+- After a shot, the player's kicks and hints are counted beside the kicks that the coach would need to be sure of a goal.
+- If the input ends first, the program stops without revealing anything. It exits with 0 whether or not the player scored, and with 2 for a wrong option or input that can't be read.
