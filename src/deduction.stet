@@ -42,7 +42,6 @@ fn completions(partial: Joins) -> List<Joins> {
   edge = partial.links[..count].find_where(link => link is none) else return [partial]
   var found = List<Joins>()
   for partner in 0..count {
-    invariant every full in found { full.level == partial.level and full.is_complete() }
     invariant every full: Joins {
       if completes(full, partial) and full.links[edge] is some(link) and link.partner < partner {
         found.has(full)

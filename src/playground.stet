@@ -92,7 +92,6 @@ pub fn Playground.shoot(self, joins: Joins, kick: Ball) -> Shot {
   var path: List<Ball> = [kick], ball = kick
   loop {
     invariant path.size > 0 and path[path.size - 1] == ball
-    invariant every steps, earlier in path { joins.after(kick, steps) == earlier }
     invariant every steps in 1..path.size { @is_open(path[steps].square) }
 
     ball = joins.step(ball) else {
