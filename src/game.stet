@@ -30,7 +30,7 @@ pub fn Game.new(take field: Field) -> Game {
 pub fn Game.play(edit self, command: Command) -> Text {
   // The joins stay fixed, and they're only taken out when the game ends.
   claim identical(@field, old @field)
-  claim if succeeds and not @is_over { Field.secrets never called }
+  claim if not @is_over { Field.secrets never called }
 
   match command {
     :kick(kick) => @practice(kick)
