@@ -1,4 +1,6 @@
 // One game: what the player has done so far, and the answer to each command.
+part secrecy
+
 import ./coach { Hint }
 import ./command { Command, Mistake }
 import ./drawing
@@ -23,6 +25,8 @@ pub type Game {
   }
 
 pub fn Game.new(take field: Field) -> Game {
+  claim identical(result.field, field) and result.reports.is_empty() and not result.is_over
+
   Game { notes: Joins.empty(field.playground.level), field }
 }
 
@@ -31,6 +35,19 @@ pub fn Game.play(edit self, command: Command) -> Text {
   // The joins stay fixed, and they're only taken out when the game ends.
   claim identical(@field, old @field)
   claim if not @is_over { Field.secrets never called }
+
+  // Only giving up or a shot from a spot ends the game. A shot from elsewhere is the only command
+  // that's refused, and that costs nothing.
+  claim @is_over == (old @is_over or ends_the_game(@field.playground, command))
+  claim fails == (command is :shoot(kick) and not @field.playground.spots.has(kick.square))
+  claim if fails { identical(self, old self) }
+
+  // The reports are those of the kicks that the player asked for, and no others.
+  claim @reports
+    == if command is :kick(kick) { old @reports + [@field.practice(kick)] } else { old @reports }
+  claim if command is :kick(kick) {
+    succeeds and result == narration.report(@reports.size, @field.practice(kick))
+  }
 
   match command {
     :kick(kick) => @practice(kick)
@@ -57,6 +74,10 @@ pub fn Game.play(edit self, command: Command) -> Text {
   }
 }
 
+spec fn ends_the_game(playground: Playground, command: Command) -> Bool {
+  command is :quit or (command is :shoot(kick) and playground.spots.has(kick.square))
+}
+
 fn Game.practice(edit self, kick: Ball) -> Text {
   report = @field.practice(kick)
   @reports.push(report)
@@ -67,13 +88,6 @@ fn Game.hint(self) -> Hint {
   claim coach.is_true(result, @field.playground, @field.secrets().joins)
 
   coach.hint(@field.playground, @reports, @notes)
-}
-
-// Two games that look the same to the player get the same hint, whatever their secret joins.
-pub proof fn hints_ignore_the_secrets(a: Game, b: Game) {
-  require a.field.playground == b.field.playground, a.reports == b.reports, a.notes == b.notes
-
-  claim a.hint() == b.hint()
 }
 
 // Draws what a shot would do if the player's notes were right.
