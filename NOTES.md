@@ -1,6 +1,7 @@
 # Notes
 
 ## Open questions about the spec
+- **If two scoring shots tie as the shortest, must both go through a mirrored join?** Shots are compared by the edges that they go through, and on a tie only the one that the game names as its answer has to. On about 1 field in 1,000 (small 508, large 528 and 595), the other has no mirrored join and rolls fewer squares. Rejecting those fields would make their numbers deal other ones, so they stay.
 - **What happens where two edges meet?** A ball that hits that exact point has no single partner to go to. Here a post stands there, and the ball bounces straight back, which keeps every kick retraceable.
 - **Are practice kicks limited?** The spec gives no limit, so there's none.
 - **Does the player have to name the joins to win?** Here the goal alone wins. The joins that the player noted are marked right or wrong at the end.
@@ -16,7 +17,7 @@
 ## Other rules
 - A practice kick names a child each time the ball gets to their square, including the last square and a bounce off a post, but not for standing where the kick starts. It rolls past defenders, and the goal isn't mentioned.
 - Only defenders stop a shot. One that meets neither a defender nor the goal misses when it's back at its start, on the same heading.
-- A scoring shot goes through at least 2, 3 or 4 edges, by level, and the shortest one goes through a mirrored join.
+- A scoring shot goes through at least 2, 3 or 4 edges, by level, and the shortest one goes through a mirrored join. The shortest is the one through the fewest edges, which the game names after a miss (for ties, see above).
 - The same level and number always give the same field.
 - Noting a join drops any earlier notes on its two edges.
 - A line that can't be played, such as a shot from the wrong square, costs nothing. Case and blank lines are ignored.

@@ -1,6 +1,6 @@
 // A playground with its secret joins. The joins are private to this module, and nothing edits them.
 import random
-import ./grid { Ball, Level }
+import ./grid { Ball, Heading, Level }
 import ./joins { Joins, Link, Twist }
 import ./playground { Child, Name, Playground, Report, Shot }
 
@@ -25,6 +25,10 @@ pub type Field { pub readonly playground: Playground, joins: Joins, solution: Ba
 
 // Returns none unless the solution really is one.
 pub fn Field.of(take playground: Playground, joins: Joins, solution: Ball) -> Field? {
+  claim if result is some(field) {
+    field.playground == playground and field.joins == joins and field.solution == solution
+  }
+
   if joins.level != playground.level or not joins.is_complete() { return none }
   if not playground.spots.has(solution.square) or not joins.level.has(solution.square) {
     return none
@@ -37,6 +41,7 @@ pub fn Field.of(take playground: Playground, joins: Joins, solution: Ball) -> Fi
 // The same level and number always give the same field.
 pub fn Field.deal(level: Level, number: u64) -> Field {
   claim result.playground.level == level
+  claim is_fair(result.playground, result.joins, result.solution)
 
   var rng = random.stream(number, Int(level))
   loop {
@@ -47,7 +52,42 @@ pub fn Field.deal(level: Level, number: u64) -> Field {
   }
 }
 
+// No shot scores through fewer edges than the solution does, which is 2, 3 or 4 at the least, and
+// the solution goes through a mirrored join.
+spec fn is_fair(playground: Playground, joins: Joins, solution: Ball) -> Bool {
+  if not joins.level.has(solution.square) { return false }
+  path = playground.shoot(joins, solution).path
+  least = match playground.level {
+    :small => 2
+    :medium => 3
+    :large => 4
+  }
+
+  edges_crossed(joins, path) >= least and crosses_a_mirror(joins, path) and every kick: Ball {
+    if playground.spots.has(kick.square)
+        and joins.level.has(kick.square)
+        and playground.shoot(joins, kick) returns shot
+        and shot.ending is :goal {
+      edges_crossed(joins, shot.path) >= edges_crossed(joins, path)
+    }
+  }
+}
+
+spec fn edges_crossed(joins: Joins, path: [Ball]) -> Int {
+  path[..path.size - 1].count(ball => joins.level.ahead(ball) is :edge(_))
+}
+
+spec fn crosses_a_mirror(joins: Joins, path: [Ball]) -> Bool {
+  any ball in path[..path.size - 1] {
+    joins.level.ahead(ball) is :edge(exit)
+      and joins.links[exit.edge] is some(link)
+      and link.twist is :mirrored
+  }
+}
+
 fn random_joins(level: Level, edit rng: random.Rng) -> Joins {
+  claim result.level == level
+
   var edges = List.filled_by(level.edge_count(), edge => edge), joins = Joins.empty(level)
   rng.shuffle(edit edges)
   for pair in edges.chunks(2) {
@@ -77,6 +117,10 @@ fn random_playground(level: Level, edit rng: random.Rng) -> Playground {
 
 // Returns the shortest scoring shot, or none if there isn't one or the field would be dull.
 fn good_puzzle_solution(playground: Playground, joins: Joins, edit rng: random.Rng) -> Ball? {
+  require joins.level == playground.level
+
+  claim if result is some(solution) { is_fair(playground, joins, solution) }
+
   level = playground.level
   scoring = scoring_shots(playground, joins)
   shortest = try scoring.min_by(shot => shot.wraps(level))
@@ -93,6 +137,13 @@ fn good_puzzle_solution(playground: Playground, joins: Joins, edit rng: random.R
   }
 
   if scoring.any(shot => is_good_bet(playground, shot.path[0], edit rng)) { return none }
+
+  prove playground.shoot(joins, shortest.path[0]) == shortest
+  prove edges_crossed(joins, shortest.path) == shortest.wraps(level)
+  prove crosses_a_mirror(joins, shortest.path)
+  prove every shot in scoring {
+    edges_crossed(joins, shot.path) >= edges_crossed(joins, shortest.path)
+  }
 
   shortest.path[0]
 }
@@ -111,6 +162,21 @@ fn is_good_bet(playground: Playground, kick: Ball, edit rng: random.Rng) -> Bool
 }
 
 fn scoring_shots(playground: Playground, joins: Joins) -> List<Shot> {
+  claim every shot in result {
+    shot.path.size > 0
+      and joins.level.has(shot.path[0].square)
+      and playground.shoot(joins, shot.path[0]) == shot
+  }
+
+  claim every kick: Ball {
+    if playground.spots.has(kick.square)
+        and joins.level.has(kick.square)
+        and playground.shoot(joins, kick) returns shot
+        and shot.ending is :goal {
+      result.has(shot)
+    }
+  }
+
   playground.shots().map(kick => playground.shoot(joins, kick)).filter(shot => shot.ending is :goal)
 }
 

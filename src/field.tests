@@ -1,5 +1,6 @@
 import ./deduction
 import ./grid { ball }
+import ./narration
 import ./samples { klein_bottle, yard }
 
 test "a field needs complete joins, and a shot that scores from a spot" {
@@ -51,4 +52,13 @@ test "no shot is sure to score before the first practice kick" {
       expect possible.any(joins => playground.shoot(joins, kick).ending is not :goal)
     }
   }
+}
+
+// NOTES.md has an open question about such ties.
+test "where two scoring shots cross as many edges, the solution is one with a mirrored join" {
+  (level, number) = each((Level.small, 508), (Level.large, 528), (Level.large, 595))
+  field = Field.deal(level, u64(number))
+  [first, second] = scoring_shots(field.playground, field.joins) else panic("two shots score")
+  expect first.wraps(level) == second.wraps(level) and first.path[0] == field.solution
+  expect narration.journey(field.joins, first).any(line => line.ends_with("(mirrored)"))
 }

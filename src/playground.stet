@@ -83,7 +83,7 @@ pub fn Playground.shoot(self, joins: Joins, kick: Ball) -> Shot {
   require joins.level.has(kick.square)
 
   // The path is the ball's real one, with nothing left out, and it goes through no defender.
-  claim result.path.size > 0
+  claim result.path.size > 0 and result.path[0] == kick
   claim every steps, ball in result.path { joins.after(kick, steps) == ball }
   claim every steps in 1..result.path.size - 1 { @is_open(result.path[steps].square) }
   claim (result.ending is :goal)
@@ -122,6 +122,9 @@ pub fn Shot.wraps(self, level: Level) -> Int {
 // Every shot that the player is allowed to take.
 pub fn Playground.shots(self) -> List<Ball> {
   claim every kick in result { @spots.has(kick.square) }
+  claim every kick: Ball {
+    if @spots.has(kick.square) { result.has(kick) }
+  }
 
   @spots.flat_map(square => Heading.all.map(heading => Ball { square, heading }))
 }
