@@ -38,7 +38,8 @@ pub fn Field.of(take playground: Playground, joins: Joins, solution: Ball) -> Fi
   Field { playground, joins, solution }
 }
 
-// The same level and number always give the same field.
+// The same level and number always give the same field. Players pass those numbers on, so any
+// change to what's drawn from `rng`, or to which fields are kept, breaks that rule.
 pub fn Field.deal(level: Level, number: u64) -> Field {
   claim result.playground.level == level
   claim is_fair(result.playground, result.joins, result.solution)

@@ -1,5 +1,6 @@
 // These tests run the real main on a simulated machine.
 import server/scenarios { CommandResult, run_command }
+import ./drawing
 
 fn with_program(scene: fn()) { scenarios.run(main, autostart: false, scene) }
 
@@ -26,5 +27,30 @@ test "a wrong option exits with 2" with scenarios {
     for options in ["--level huge", "--field -1", "--field x"] {
       expect run_command(options) is CommandResult { exit_code: 2, stdout: "", .. }
     }
+  })
+}
+
+test "a random field's number deals it again" with scenarios {
+  with_program(() => {
+    first = run_command("", input: "quit\n").stdout
+    number = first.lines()[0].strip_prefix("FOOTBALL WITHOUT EDGES: medium field ")
+      else panic("the first line names the field")
+    expect run_command("--level medium --field {number}", input: "quit\n").stdout == first
+  })
+}
+
+test "the options choose the field, and it opens with just the help and the map" with scenarios {
+  with_program(() => {
+    (level, number) = each((Level.small, u64(1)), (Level.large, u64.max_value()))
+    map = drawing.draw(Field.deal(level, number).playground, [])
+    expect run_command("-l {level.name} -f {number}", input: "").stdout == """
+      FOOTBALL WITHOUT EDGES: {level.name} field {number}
+
+      {narration.help(level)}
+
+      {map}
+      {narration.legend}
+
+      """
   })
 }
