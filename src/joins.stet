@@ -114,6 +114,23 @@ pub proof fn kick_retraces(joins: Joins, start: Ball, steps: Int) {
   }
 }
 
+// So a ball that's somewhere for the second time has been back at its start.
+pub proof fn paths_never_merge(joins: Joins, start: Ball, earlier: Int, later: Int) {
+  require 0 <= earlier <= later
+
+  claim if joins.after(start, earlier) is some(ball) and joins.after(start, later) == ball {
+    joins.after(start, later - earlier) == start
+  }
+
+  if earlier > 0
+      and joins.after(start, earlier - 1) is some(first)
+      and joins.after(start, later - 1) is some(second) {
+    paths_never_merge(joins, start, earlier - 1, later - 1)
+    step_retraces(joins, first)
+    step_retraces(joins, second)
+  }
+}
+
 proof fn first_step(joins: Joins, start: Ball, next: Ball, steps: Int) {
   require steps >= 0, joins.level.has(start.square), joins.step(start) == next
 

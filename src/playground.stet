@@ -1,6 +1,6 @@
 // All that the player can see, and what a kick would do there under a given set of joins.
 import ./grid { Ball, Edge, Heading, Level, Square }
-import ./joins { Joins }
+import ./joins { Joins, paths_never_merge }
 
 // Each name has three letters, so that it fits in a square of the drawing.
 pub type Name =
@@ -89,10 +89,33 @@ pub fn Playground.shoot(self, joins: Joins, kick: Ball) -> Shot {
   claim (result.ending is :goal)
     == (result.path.size > 1 and result.path[result.path.size - 1].square == @goal)
 
+  // A shot only misses for the reason that's given.
+  claim if result.path.last() is some(end) {
+    match result.ending {
+      :goal => true
+      :blocked(child) => result.path.size > 1
+        and @children.has(child)
+        and child.is_defender
+        and child.square == end.square
+      :lap => result.path.size > 1 and end == kick
+      :unjoined(edge) =>
+        joins.level.ahead(end) is :edge(exit) and exit.edge == edge and joins.links[edge] is none
+    }
+  }
+
+  // It never rolls on past a lap, or forever.
+  claim every steps in 1..result.path.size - 1 { result.path[steps] != kick }
+  claim terminates
+  claim never panics
+
   var path: List<Ball> = [kick], ball = kick
   loop {
     invariant path.size > 0 and path[path.size - 1] == ball
     invariant every steps in 1..path.size { @is_open(path[steps].square) }
+    invariant every steps, earlier in path { joins.after(kick, steps) == earlier }
+    invariant every steps in 1..path.size { path[steps] != kick }
+    invariant path.size <= max_balls
+    decreases max_balls - path.size
 
     ball = joins.step(ball) else {
       :edge(exit) = joins.level.ahead(ball) else panic("only an edge can be unjoined")
@@ -107,7 +130,33 @@ pub fn Playground.shoot(self, joins: Joins, kick: Ball) -> Shot {
     }
 
     if ball == kick { return Shot { path, ending: :lap } }
+    proof open_path_is_short(joins, kick, path)
   }
+}
+
+// How many squares and headings a ball can have on the largest playground.
+const max_balls = 12 * 8 * 8
+
+spec fn ball_number(ball: Ball) -> Int {
+  (ball.square.column * 8 + ball.square.row) * 8 + Int(ball.heading)
+}
+
+// A path that hasn't come back to its start has no ball twice, and there are only so many.
+proof fn open_path_is_short(joins: Joins, kick: Ball, path: [Ball]) {
+  require every steps, ball in path { joins.after(kick, steps) == ball }
+  require every steps in 1..path.size { path[steps] != kick }
+
+  claim path.size <= max_balls
+
+  prove every later in 0..path.size {
+    every earlier in 0..later { ball_number(path[earlier]) != ball_number(path[later]) }
+  } by {
+    paths_never_merge(joins, kick, earlier, later)
+    prove path[later - earlier] != kick
+    prove path[earlier] != path[later]
+  }
+
+  pigeonhole_in_range(path, ball => ball_number(ball), 0, max_balls)
 }
 
 spec fn Playground.is_open(self, square: Square) -> Bool {
