@@ -22,7 +22,7 @@ pub spec fn is_true(hint: Hint, playground: Playground, joins: Joins) -> Bool {
     :shoot(kick) => playground.spots.has(kick.square)
       and joins.level.has(kick.square)
       and playground.shoot(joins, kick).ending is :goal
-    :practice(_) => true
+    :practice(kick) => playground.level.has(kick.square)
   }
 }
 
@@ -32,6 +32,17 @@ pub fn hint(playground: Playground, reports: [Report], notes: Joins) -> Hint {
   // The hint is true however the edges are joined, so long as that fits the reports.
   claim every joins: Joins {
     if explains(joins, playground, reports) { is_true(result, playground, joins) }
+  }
+
+  // The coach only says that no shot is sure to score if each one could still miss.
+  claim if result is :practice(_) {
+    every kick: Ball {
+      if playground.spots.has(kick.square) and playground.level.has(kick.square) {
+        any joins: Joins {
+          explains(joins, playground, reports) and playground.shoot(joins, kick).ending is not :goal
+        }
+      }
+    }
   }
 
   possible = candidates(playground, reports)
@@ -71,6 +82,8 @@ fn sure_shot(playground: Playground, possible: [Joins]) -> Ball? {
 // Returns the kick that should leave the fewest candidates. It's always a straight one, since a
 // diagonal kick wraps too often for a person to follow.
 fn most_telling_kick(playground: Playground, possible: [Joins]) -> Ball {
+  claim playground.level.has(result.square)
+
   var rng = random.new(0)
   sample = rng.sample(possible, sample_size)
   kicks = playground.level.squares().flat_map(square => {

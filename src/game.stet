@@ -49,6 +49,9 @@ pub fn Game.play(edit self, command: Command) -> Text {
     succeeds and result == narration.report(@reports.size, @field.practice(kick))
   }
 
+  // The hint that's printed is the one that's proved true.
+  claim if command is :hint { succeeds and result == narration.hint(@hint()) }
+
   match command {
     :kick(kick) => @practice(kick)
     :join(edge, link) => {

@@ -27,6 +27,8 @@ pub fn Level.has(self, square: Square) -> Bool {
 }
 
 pub fn Level.squares(self) -> List<Square> {
+  claim every square in result { @has(square) }
+
   List.filled_by(@columns * @rows, at => Square { column: at % @columns, row: at / @columns })
 }
 
