@@ -17,8 +17,20 @@ pub type Command =
 // A line that can't be played. It costs the player nothing.
 pub data Mistake { advice: Text }
 
-// Every square and edge in the result is on this level's playground.
+// Every square and edge that the command names is on this level's playground.
+pub spec fn Command.fits(self, level: Level) -> Bool {
+  match self {
+    :kick(kick) | :plan(kick) | :shoot(kick) => level.has(kick.square)
+    :join(edge, link) =>
+      edge != link.partner and edge < level.edge_count() and link.partner < level.edge_count()
+    :unjoin(edge) => edge < level.edge_count()
+    :hint | :map | :help | :quit => true
+  }
+}
+
 pub fn parse(level: Level, line: Str) -> Command {
+  claim if succeeds { result.fits(level) }
+
   lower = line.lower_ascii()
   match lower.words().list() {
     ["kick", square, heading] => :kick(parse_kick(level, square, heading))

@@ -31,3 +31,29 @@ test "a join is between two different edges of this playground" {
   )
   expect parse(:small, line) fails Mistake { .. }
 }
+
+test "every square and direction is read by the letter and number on the map" {
+  level = each(Level.all)
+  directions = [
+    ("n", 0, -1),
+    ("ne", 1, -1),
+    ("e", 1, 0),
+    ("se", 1, 1),
+    ("s", 0, 1),
+    ("sw", -1, 1),
+    ("w", -1, 0),
+    ("nw", -1, -1),
+  ]
+  for column, letter in "abcdefghijkl".char_list()[..level.columns] {
+    for row in 0..level.rows {
+      for (word, east, south) in directions {
+        typed = "{letter}{row + 1} {word}"
+        :kick(kick) = parse(level, "kick {typed}") else panic("that's a kick")
+        expect kick.square == Square { column, row } and names.kick(kick) == typed
+        expect kick.heading.east == east and kick.heading.south == south
+        expect parse(level, "plan {typed}") == :plan(kick)
+        expect parse(level, "shoot {typed}") == :shoot(kick)
+      }
+    }
+  }
+}

@@ -19,6 +19,7 @@ pub type Game {
   hints: Size = 0,
   pub readonly is_over: Bool = false,
 }
+  claim @notes.level == @field.playground.level
   // What the player has been told is true of this field.
   claim every report in @reports {
     @field.playground.level.has(report.kick.square) and @field.practice(report.kick) == report
@@ -48,6 +49,9 @@ pub fn Game.play(edit self, command: Command) -> Text {
   claim if command is :kick(kick) {
     succeeds and result == narration.report(@reports.size, @field.practice(kick))
   }
+
+  // The player's notes only change when they say so.
+  claim if command is not :join(_, _) | :unjoin(_) { @notes == old @notes }
 
   // The hint that's printed is the one that's proved true.
   claim if command is :hint { succeeds and result == narration.hint(@hint()) }

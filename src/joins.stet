@@ -33,6 +33,13 @@ pub fn Joins.is_complete(self) -> Bool {
 
 // Lists each join once, by its lower edge.
 pub fn Joins.pairs(self) -> List<(Edge, Link)> {
+  claim every (edge, link) in result { @links[edge] == link and edge < link.partner }
+  claim every edge in 0..max_edges {
+    if @links[edge] is some(link) and edge < link.partner { result.has((edge, link)) }
+  }
+
+  claim every at in 1..result.size { result[at - 1].0 < result[at].0 }
+
   var pairs = List<(Edge, Link)>()
   for edge in 0..max_edges {
     if @links[edge] is some(link) and edge < link.partner { pairs.push((edge, link)) }
@@ -43,6 +50,11 @@ pub fn Joins.pairs(self) -> List<(Edge, Link)> {
 
 // Separates the edge from its partner, if it has one.
 pub fn Joins.unjoin(edit self, edge: Edge) {
+  claim @level == old @level
+  claim every other in 0..max_edges {
+    @links[other] == if (old self).involves(other, edge) { none } else { (old self).links[other] }
+  }
+
   link = @links[edge] else return
   @links[edge] = none
   @links[link.partner] = none
@@ -52,10 +64,23 @@ pub fn Joins.unjoin(edit self, edge: Edge) {
 pub fn Joins.join(edit self, edge: Edge, link: Link) {
   require edge != link.partner, edge < @level.edge_count(), link.partner < @level.edge_count()
 
+  claim @level == old @level and @links[edge] == link
+  claim every other in 0..max_edges {
+    if other != edge and other != link.partner {
+      is_dropped = (old self).involves(other, edge) or (old self).involves(other, link.partner)
+      @links[other] == if is_dropped { none } else { (old self).links[other] }
+    }
+  }
+
   @unjoin(edge)
   @unjoin(link.partner)
   @links[edge] = link
   @links[link.partner] = Link { partner: edge, twist: link.twist }
+}
+
+// `other` is this edge, or is joined to it.
+pub spec fn Joins.involves(self, other: Edge, edge: Edge) -> Bool {
+  other == edge or (@links[other] is some(link) and link.partner == edge)
 }
 
 // Returns the exit that leads back to where the ball came from.
