@@ -196,4 +196,9 @@ pub fn Field.practice(self, kick: Ball) -> Report {
 // The secrets, which are for the end of the game.
 pub data Secrets { joins: Joins, solution: Ball }
 
-pub fn Field.secrets(self) -> Secrets { Secrets { joins: @joins, solution: @solution } }
+pub fn Field.secrets(self) -> Secrets {
+  // The joins that are revealed are the ones that the practice kicks went through.
+  claim result.joins == @joins and result.solution == @solution
+
+  Secrets { joins: @joins, solution: @solution }
+}

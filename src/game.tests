@@ -179,3 +179,122 @@ test "two fields whose joins differ answer alike, until a kick tells them apart"
 
   expect game.say("kick a1 n") != other.say("kick a1 n")
 }
+
+test "a report keeps the children's order, and repeats" {
+  var game = sample_game()
+  expect game.say("kick h2 w") == "Kick 1, h2 w: passes Ben, TOM, Ann, and stops at g3."
+  expect game.say("kick f2 w") == "Kick 2, f2 w: passes TOM, Ann, and stops at e3."
+  expect game.say("kick b2 n") == "Kick 3, b2 n: passes Ann, Ann, and stops at b1."
+}
+
+// Reads the joins back from the end of a game, where a line is like "  red and pink, plain  (…)".
+fn revealed_joins(level: Level, ending: Str) -> Joins {
+  (_, some(rest)) = ending.cut_text("The joins were:\n") else panic("the game is over")
+  lines = rest.lines().filter(line => line.starts_with("  "))
+  expect lines.size == level.edge_count() / 2
+
+  var joins = Joins.empty(level)
+  for line in lines {
+    words = line.cut('(').0.replace(" and ", " ").replace(",", "")
+    :join(edge, link) = command.parse(level, "join {words}") else panic("that's a join")
+    joins.join(edge, link)
+  }
+
+  joins
+}
+
+fn Game.child_on(self, ball: Ball) -> Text? {
+  child = try @field.playground.children.first_where(child => child.square == ball.square)
+  names.child(child)
+}
+
+// A model of the words for a practice kick, which takes one step at a time.
+fn Game.expected_report(self, joins: Joins, kick: Ball) -> Text {
+  roll = match joins.level {
+    :small => 9
+    :medium => 17
+    :large => 21
+  }
+
+  var ball = kick, passed = List<Text>()
+  for _ in 0..roll {
+    ball = joins.step(ball) else panic("every join was revealed")
+    if @child_on(ball) is some(name) { passed.push(name) }
+  }
+
+  if passed.is_empty() { passed.push("nobody") }
+  "{names.kick(kick)}: passes {passed.join(", ")}, and stops at {names.square(ball.square)}."
+}
+
+// A model of the lines under a drawn path. It finds the edge that the ball comes in by from where
+// the ball then is, and not from the joins.
+fn expected_wraps(joins: Joins, path: [Ball]) -> List<Text> {
+  var lines = List<Text>()
+  for at in 1..path.size {
+    :edge(exit) = joins.level.ahead(path[at - 1]) else continue
+    :edge(entry) = joins.level.ahead(path[at].reversed()) else panic("it came in by an edge")
+    is_plain = joins.links[exit.edge] == Link { partner: entry.edge, twist: :plain }
+    out = "out by {names.edge(exit.edge)} from {names.square(path[at - 1].square)}"
+    back = "in by {names.edge(entry.edge)} at {names.kick(path[at])}"
+    lines.push("{lines.size + 1}  {out}, {back}{if is_plain { "" } else { " (mirrored)" }}")
+  }
+
+  lines
+}
+
+fn listed_wraps(text: Str) -> List<Text> {
+  text.lines().filter(line => line.contains("out by")).map(line => "{line.trim()}")
+}
+
+type Kicks = List<(u8, Heading)> where it.size <= 8
+
+// `guess` is which shot to take, or none for the one that scores.
+test "all that a game printed is true of the joins that it reveals" (
+  level: Level,
+  number: u64,
+  kicks: Kicks,
+  guess: u8?,
+) {
+  set_time_limit(120s)
+  var game = Game.new(Field.deal(level, number))
+  playground = game.field.playground
+  squares = level.squares()
+  practice = kicks.map(((at, heading)) => Ball { square: squares[at % squares.size], heading })
+  var reports = List<Text>()
+  for kick in practice { reports.push(game.say("kick {names.kick(kick)}")) }
+
+  var quitter = copy game
+  given_up = quitter.say("quit")
+  joins = revealed_joins(level, given_up)
+  for at, kick in practice {
+    expect reports[at] == "Kick {at + 1}, {game.expected_report(joins, kick)}"
+  }
+
+  answer = playground.shots().first_where(kick => {
+    given_up.contains("This shot would have scored: {names.kick(kick)}.")
+  }) else panic("giving up names a shot")
+
+  scoring = playground.shoot(joins, answer)
+  expect scoring.ending == :goal and given_up.starts_with(drawing.draw(playground, scoring.path))
+
+  kick = if guess is some(at) { playground.shots()[at % 32] } else { answer }
+  shot = playground.shoot(joins, kick)
+  wraps = expected_wraps(joins, shot.path)
+  ending = game.say("shoot {names.kick(kick)}")
+  expect revealed_joins(level, ending) == joins
+  expect ending.starts_with(drawing.draw(playground, shot.path)) and listed_wraps(ending) == wraps
+  expect ending.contains("GOAL! The ball wraps around the world {wraps.size} times")
+    == (shot.ending is :goal)
+  expect ending.contains("A scoring shot was {names.kick(answer)}.") == (shot.ending is not :goal)
+}
+
+test "with every join noted, a plan draws and lists what the shot then does" {
+  var game = Game.new(Field.deal(each(Level.all), 2))
+  secrets = game.field.secrets()
+  for (edge, link) in secrets.joins.pairs() { _ = game.play(:join(edge, link)) }
+  plan = game.play(:plan(secrets.solution))
+  drawn = plan.strip_suffix("Going by your joins, it rolls into the goal.") else panic("{plan}")
+  ending = game.play(:shoot(secrets.solution))
+  expect ending.starts_with("{drawn}\nGOAL!") and listed_wraps(plan).size >= 2
+  expect ending.count("(you had it)") == secrets.joins.pairs().size
+}
