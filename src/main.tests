@@ -54,3 +54,18 @@ test "the options choose the field, and it opens with just the help and the map"
       """
   })
 }
+
+test "blank lines and mistakes cost nothing, and a miss exits with 0" with scenarios {
+  with_program(() => {
+    clean = run_command("-l small -f 1", input: "shoot f4 n\n")
+    expect clean.exit_code == 0 and clean.stdout.contains("No goal")
+    expect clean.stdout.contains("You used 0 practice kicks and 0 hints.")
+
+    noisy = run_command("-l small -f 1", input: "\n \t\nkick z9 n\nshoot a1 n\nSHOOT F4 N\n")
+    refusals = """
+      The squares go from a1 to h4.
+      Take your shot from one of the ( ) spots: f2, f4, g2, g4.
+      """
+    expect noisy.stdout == clean.stdout.replace(narration.legend, "{narration.legend}\n{refusals}")
+  })
+}

@@ -36,3 +36,10 @@ done
 [ "$(grep -c "^I don't know that command" out)" = 2 ]
 [ "$(grep -c '^Kick 2000, a2 e' out)" = 2 ]
 grep -q '^The joins were:' out
+
+# Input that can't be read, here a folder, exits with 2 and reveals nothing.
+code=0
+"$PROGRAM" --level small --field 1 < . > out 2> err || code=$?
+[ "$code" = 2 ]
+grep -q '^football: ' err
+[ "$(grep -c '^The joins were:' out)" = 0 ]
