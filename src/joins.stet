@@ -151,6 +151,8 @@ pub proof fn paths_never_merge(joins: Joins, start: Ball, earlier: Int, later: I
       and joins.after(start, earlier - 1) is some(first)
       and joins.after(start, later - 1) is some(second) {
     paths_never_merge(joins, start, earlier - 1, later - 1)
+
+    // Both steps retrace from the same ball, so they began at the same one.
     step_retraces(joins, first)
     step_retraces(joins, second)
   }

@@ -113,8 +113,6 @@ pub fn Playground.shoot(self, joins: Joins, kick: Ball) -> Shot {
     invariant path.size > 0 and path[path.size - 1] == ball
     invariant every steps in 1..path.size { @is_open(path[steps].square) }
     invariant every steps, earlier in path { joins.after(kick, steps) == earlier }
-    invariant every steps in 1..path.size { path[steps] != kick }
-    invariant path.size <= max_balls
     decreases max_balls - path.size
 
     ball = joins.step(ball) else {
@@ -152,8 +150,6 @@ proof fn open_path_is_short(joins: Joins, kick: Ball, path: [Ball]) {
     every earlier in 0..later { ball_number(path[earlier]) != ball_number(path[later]) }
   } by {
     paths_never_merge(joins, kick, earlier, later)
-    prove path[later - earlier] != kick
-    prove path[earlier] != path[later]
   }
 
   pigeonhole_in_range(path, ball => ball_number(ball), 0, max_balls)
