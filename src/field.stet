@@ -40,7 +40,7 @@ pub fn Field.of(take playground: Playground, joins: Joins, solution: Ball) -> Fi
 
 // The same level and number always give the same field. Players pass those numbers on, so any
 // change to what's drawn from `rng`, or to which fields are kept, breaks that rule.
-pub fn Field.deal(level: Level, number: u64) -> Field {
+pub fn Field.deal(level: Level, number: u64) -> Field uses nothing {
   claim result.playground.level == level
   claim is_fair(result.playground, result.joins, result.solution)
 

@@ -31,8 +31,9 @@ pub fn Game.new(take field: Field) -> Game {
   Game { notes: Joins.empty(field.playground.level), field }
 }
 
-// Returns the text to print.
-pub fn Game.play(edit self, command: Command) -> Text {
+// Returns the text to print. It uses no port, so that text is all that a command can tell the
+// player.
+pub fn Game.play(edit self, command: Command) -> Text uses nothing {
   // The joins stay fixed, and they're only taken out when the game ends.
   claim identical(@field, old @field)
   claim if not @is_over { Field.secrets never called }

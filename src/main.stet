@@ -27,7 +27,7 @@ claim never uses Field.practice except [Game.play]
 claim before Field.deal(_, _) { Field.deal never called }
 claim before Game.new(_) { Game.new never called }
 
-// The only commands that are played are the player's own.
+// Only the command that the parser has just returned is played.
 claim before Game.play(_, played) { last command.parse returned parsed and played == parsed }
 
 // Plays until the game or the input ends.
