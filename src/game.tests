@@ -1,5 +1,5 @@
 import ./grid { Heading, Level, ball }
-import ./joins { Link }
+import ./joins { Link, Twist }
 import ./samples { klein_bottle, yard }
 
 fn sample_game() -> Game {
@@ -263,6 +263,9 @@ test "all that a game printed is true of the joins that it reveals" (
   var reports = List<Text>()
   for kick in practice { reports.push(game.say("kick {names.kick(kick)}")) }
 
+  expect game.say("map").lines().filter(line => line.starts_with("Kick ")).join("\n")
+    == reports.join("\n")
+
   var quitter = copy game
   given_up = quitter.say("quit")
   joins = revealed_joins(level, given_up)
@@ -297,4 +300,13 @@ test "with every join noted, a plan draws and lists what the shot then does" {
   ending = game.play(:shoot(secrets.solution))
   expect ending.starts_with("{drawn}\nGOAL!") and listed_wraps(plan).size >= 2
   expect ending.count("(you had it)") == secrets.joins.pairs().size
+}
+
+test "a hint about a join names both of its edges, and its twist" {
+  (twist, word) = each((Twist.plain, "plain"), (Twist.mirrored, "mirrored"))
+  link = Link { partner: 9, twist }
+  expect narration.hint(:ruled_out(6, link))
+    == "Coach: Your kicks rule out plum and navy, {word}. Try: unjoin plum"
+  expect narration.hint(:certain(6, link))
+    == "Coach: Your kicks leave plum only one choice. Try: join plum navy {word}"
 }
