@@ -33,19 +33,36 @@ Here is `shoot f4 sw` on small field 1. Matching numbers mark where the ball lef
                    pink            gold
 
 ## What's proved
+The joins and the ball:
 - Every edge of a field has exactly one partner, which is another edge, and they agree on the twist. A step always leaves the ball on the playground.
 - A kick of any length, retraced backward, returns to its start.
-- No command changes the field or its joins, and none that leaves the game running takes the joins out of the field.
+- No command changes the field or its joins, and a run deals just one field.
 - A practice kick's report has exactly the children on the ball's path, in order, and the square where it stops.
-- A shot's path is the ball's real one. It's a goal just when it reaches the goal, and it goes through no defender on the way.
-- Two games with the same playground, reports and notes get the same hint, whatever their joins. When the coach rules out a note, gives a join or promises a goal, that's true of the real field.
+- A shot always comes to an end, and its path is the ball's real one. It's a goal just when it reaches the goal, and it goes through no defender on the way. A miss has the reason that's given: a defender on its last square, or a full lap.
+
+What you're told:
+- Take two games that look the same to you, whatever their joins. Every command that leaves them running prints the same text in both, even a hint or a refusal, and they still look the same afterward. The only exception is a practice kick whose reports differ.
+- The game keeps the reports of just the kicks that you asked for, and answers a kick with its report.
+- When the coach rules out a note, gives a join or promises a goal, that's true of the real field. When the coach says that no shot is sure to score, each one misses under some joins that fit your kicks.
+
+Your moves:
+- Only `quit` or a shot from a spot ends the game. A shot from elsewhere changes nothing.
+- Only `join` and `unjoin` change your notes. Noting a join drops the earlier notes on its two edges, and keeps the rest.
+- A command that's accepted names only squares and edges of this playground.
+
+Every field that's dealt:
+- No shot scores through fewer than 2, 3 or 4 edges, by level. The field's answer goes through the fewest edges of any scoring shot, and through a mirrored join. A shot that ties with it needn't be mirrored (see NOTES.md).
+
+The proofs about what you're told stop at the reports and hints, and at the same text being printed. They don't say that the words or pictures are right. Nor do they cover the opening screen, the ending, how long an answer takes, or a command that panics.
 
 ## What's checked as it runs
 - Every field has a scoring shot from one of its spots. That's checked each time a field is dealt, and it's proved that no field can be made without the check.
 
 ## What's only tested
 - That a step through a plain or mirrored join lands where it should. Every step through every possible join is compared with a separate model.
-- That dealing a field and rolling a shot come to an end.
-- That only one or two shots score, each by wrapping, and none is sure to score before you've practiced.
+- That dealing comes to an end, and that a number keeps dealing the same field. On each level, fields 0 to 599 and six larger ones are pinned.
+- That only one or two shots score, and none is sure to score before you've practiced.
 - That the coach's suggested kicks are useful, so that following the coach always leads to a goal.
-- Reading commands, the drawing, and all of the wording.
+- The drawing. Every edge's label is read off the map on each level, and every kick's path on six fields is compared with a model.
+- The wording. In generated games, each report, wrap and verdict is checked against the joins that the ending prints. Hints and the other messages are checked by examples.
+- That a line is read as the command that you meant, that the opening screen shows only the help and the map, and the exit codes.
