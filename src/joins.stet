@@ -64,18 +64,22 @@ pub fn Joins.unjoin(edit self, edge: Edge) {
 pub fn Joins.join(edit self, edge: Edge, link: Link) {
   require edge != link.partner, edge < @level.edge_count(), link.partner < @level.edge_count()
 
-  claim @level == old @level and @links[edge] == link
-  claim every other in 0..max_edges {
-    if other != edge and other != link.partner {
-      is_dropped = (old self).involves(other, edge) or (old self).involves(other, link.partner)
-      @links[other] == if is_dropped { none } else { (old self).links[other] }
-    }
-  }
+  claim @is_after_joining(old self, edge, link)
 
   @unjoin(edge)
   @unjoin(link.partner)
   @links[edge] = link
   @links[link.partner] = Link { partner: edge, twist: link.twist }
+}
+
+// The join is made, the earlier ones on its two edges are dropped, and the rest are kept.
+pub spec fn Joins.is_after_joining(self, earlier: Joins, edge: Edge, link: Link) -> Bool {
+  @level == earlier.level and @links[edge] == link and every other in 0..max_edges {
+    if other != edge and other != link.partner {
+      is_dropped = earlier.involves(other, edge) or earlier.involves(other, link.partner)
+      @links[other] == if is_dropped { none } else { earlier.links[other] }
+    }
+  }
 }
 
 // `other` is this edge, or is joined to it.
