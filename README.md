@@ -47,7 +47,7 @@ What you're told:
 
 Your moves:
 - Only `quit` or a shot from a spot ends the game. A shot from elsewhere changes nothing.
-- Only `join` and `unjoin` change your notes. Noting a join drops the earlier notes on its two edges, and keeps the rest.
+- Only `join` and `unjoin` change your notes. Noting a join drops the earlier notes on its two edges, and `unjoin` drops the note on its edge. The rest are kept.
 - A command that's accepted names only squares and edges of this playground.
 
 Every field that's dealt:

@@ -54,6 +54,7 @@ pub fn Game.play(edit self, command: Command) -> Text uses nothing {
   // The player's notes only change when they say so.
   claim if command is not :join(_, _) | :unjoin(_) { @notes == old @notes }
   claim if command is :join(edge, link) { @notes.is_after_joining(old @notes, edge, link) }
+  claim if command is :unjoin(edge) { @notes.is_after_unjoining(old @notes, edge) }
 
   // The hint that's printed is the one that's proved true.
   claim if command is :hint { succeeds and result == narration.hint(@hint()) }

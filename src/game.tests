@@ -74,6 +74,14 @@ test "a new join replaces the ones that it clashes with" {
   expect game.say("unjoin gold") == "You have no joins noted."
 }
 
+test "taking a join back, by either of its edges, keeps the other notes" {
+  var game = sample_game()
+  _ = game.say("join red blue")
+  both = game.say("join gold teal mirrored")
+  expect game.say("unjoin pink") == both
+  expect game.say("unjoin {each("red", "blue")}") == "Your joins: gold and teal, mirrored."
+}
+
 test "a plan follows the player's joins, right or wrong" {
   var game = sample_game()
   expect game.say("plan a2 w").ends_with("it reaches teal, which you haven't joined yet.")

@@ -50,14 +50,18 @@ pub fn Joins.pairs(self) -> List<(Edge, Link)> {
 
 // Separates the edge from its partner, if it has one.
 pub fn Joins.unjoin(edit self, edge: Edge) {
-  claim @level == old @level
-  claim every other in 0..max_edges {
-    @links[other] == if (old self).involves(other, edge) { none } else { (old self).links[other] }
-  }
+  claim @is_after_unjoining(old self, edge)
 
   link = @links[edge] else return
   @links[edge] = none
   @links[link.partner] = none
+}
+
+// The edge's join is dropped, and the rest are kept.
+pub spec fn Joins.is_after_unjoining(self, earlier: Joins, edge: Edge) -> Bool {
+  @level == earlier.level and every other in 0..max_edges {
+    @links[other] == if earlier.involves(other, edge) { none } else { earlier.links[other] }
+  }
 }
 
 // Joins two edges, and leaves any earlier partners of theirs unjoined.
