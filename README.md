@@ -53,13 +53,14 @@ Your moves:
 Every field that's dealt:
 - No shot scores through fewer than 2, 3 or 4 edges, by level. The field's answer goes through the fewest edges of any scoring shot, and through a mirrored join. A shot that ties with it needn't be mirrored (see NOTES.md).
 
-The proofs about what you're told stop at the reports and hints, and at the same text being printed. They don't say that the words or pictures are right. Nor do they cover the opening screen, the ending, how long an answer takes, or a command that panics.
+These proofs take the ball's single steps as given, and don't say that the words or pictures are right. Nor do they cover the opening screen, the ending (with its verdict on your shot), how long an answer takes, or a command that panics.
 
 ## What's checked as it runs
 - Every field has a scoring shot from one of its spots. That's checked each time a field is dealt, and it's proved that no field can be made without the check.
 
 ## What's only tested
-- That a step through a plain or mirrored join lands where it should. Every step through every possible join is compared with a separate model.
+- That a step lands where it should: on the next square, back off a post, or through a plain or mirrored join. Every step under every possible join is compared with a separate model.
+- That `shoot` rolls your shot through the field's joins, that `plan` goes by your notes, and how far a practice kick rolls.
 - That dealing comes to an end, and that a number keeps dealing the same field. On each level, fields 0 to 599 and six larger ones are pinned.
 - That only one or two shots score, and none is sure to score before you've practiced.
 - That the coach's suggested kicks are useful, so that following the coach always leads to a goal.

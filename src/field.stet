@@ -128,11 +128,12 @@ fn good_puzzle_solution(playground: Playground, joins: Joins, edit rng: random.R
   if not (level.wraps <= shortest.wraps(level) <= level.wraps + max_extra_wraps) { return none }
   if scoring.size > max_scoring_shots { return none }
 
-  // The twist and the defenders both have to matter.
+  // The shot has to meet a twist, though it might score without it too.
   if not shortest.path[..shortest.path.size - 1].any(ball => meets_mirror(joins, ball)) {
     return none
   }
 
+  // The defenders have to stop a shot that would score.
   if scoring_shots(Playground { ..playground, children: [] }, joins).size == scoring.size {
     return none
   }
@@ -150,7 +151,7 @@ fn good_puzzle_solution(playground: Playground, joins: Joins, edit rng: random.R
 }
 
 // Some shots score under many joins, or even all, such as one whose lap would come back through the
-// goal. Those need no probing.
+// goal. Those need no probing. This only samples the joins, so a good bet can slip through.
 fn is_good_bet(playground: Playground, kick: Ball, edit rng: random.Rng) -> Bool {
   var goals = 0
   for _ in 0..bet_trials {
