@@ -1,7 +1,9 @@
 # Notes
 
 ## Open questions about the spec
-- **If two scoring shots tie as the shortest, must both go through a mirrored join?** Shots are compared by the edges that they go through, and on a tie only the one that the game names as its answer has to. On about 1 field in 1,000 (small 508, large 528 and 595), the other has no mirrored join and rolls fewer squares. Rejecting those fields would make their numbers deal other ones, so they stay.
+- **If two scoring shots tie as the shortest, must both go through a mirrored join?** Shots are compared by the edges that they go through, and on a tie only the one that the game names as its answer has to. On 635 of the 300,000 fields that can come up at random, the other has no mirrored join, and on 260 of those it also rolls fewer squares (small 508, `shoot e3 ne`). Rejecting those fields would make their numbers deal other ones, so they stay.
+- **Must a field punish a player who ignores the twists, or guesses?** On about 1 field in 7, the answer goes through a mirrored join but would also score if every join were plain (small 14, `e2 nw`). On a few, it scores under as many as half of all possible joins (small 164, `b1 w`). These stay too, for the same reason.
+- **May the coach use the promise that every field has a scoring shot?** Here it uses the kicks alone, so it can say "No shot is sure to score yet", and count another kick, when a player who trusts that promise is already sure. On small 15, `kick e1 n` leaves one twist unknown, and only one choice of it lets any shot score. Following the coach, that comes up on about 1 small field in 7.
 - **What happens where two edges meet?** A ball that hits that exact point has no single partner to go to. Here a post stands there, and the ball bounces straight back, which keeps every kick retraceable.
 - **Are practice kicks limited?** The spec gives no limit, so there's none.
 - **Does the player have to name the joins to win?** Here the goal alone wins. The joins that the player noted are marked right or wrong at the end.
