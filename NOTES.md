@@ -1,12 +1,7 @@
 # Notes
 
 ## Open questions about the spec
-- **If two scoring shots tie as the shortest, must both go through a mirrored join?** Shots are compared by the edges that they go through, and on a tie only the one that the game names as its answer has to. On 635 of the 300,000 fields that can come up at random, the other has no mirrored join, and on 260 of those it also rolls fewer squares (small 508, `shoot e3 ne`). Rejecting those fields would make their numbers deal other ones, so they stay.
-- **Must a field punish a player who ignores the twists, or guesses?** On about 1 field in 7, the answer goes through a mirrored join but would also score if every join were plain (small 14, `e2 nw`). On a few, it scores under as many as half of all possible joins (small 164, `b1 w`). These stay too, for the same reason.
-- **May the coach use the promise that every field has a scoring shot?** Here it uses the kicks alone, so it can say "No shot is sure to score yet", and count another kick, when a player who trusts that promise is already sure. On small 15, `kick e1 n` leaves one twist unknown, and only one choice of it lets any shot score. Following the coach, that comes up on about 1 small field in 7.
-- **What happens where two edges meet?** A ball that hits that exact point has no single partner to go to. Here a post stands there, and the ball bounces straight back, which keeps every kick retraceable.
-- **Are practice kicks limited?** The spec gives no limit, so there's none.
-- **Does the player have to name the joins to win?** Here the goal alone wins. The joins that the player noted are marked right or wrong at the end.
+None.
 
 ## Rules that must always hold
 1. Every edge has exactly one partner, which isn't itself, and both agree on the twist. So the ball never goes out.
@@ -15,13 +10,26 @@
 4. A practice kick tells me only which children the ball passed, in order, and where it stopped, and that's the truth.
 5. A hint uses only what my practice kicks have shown, and never tells me something false.
 6. Every field has a scoring shot, and no shot scores without wrapping around the world.
+7. A replay or a check uses only my notes and what I've heard.
+8. When a kick clashes, at least one of the listed notes really is wrong.
+9. The kicks that the coach names are enough by themselves to show what the coach says, and none is spare.
 
 ## Other rules
 - A practice kick names a child each time the ball gets to their square, including the last square and a bounce off a post, but not for standing where the kick starts. It rolls past defenders, and the goal isn't mentioned.
+- Practice kicks are unlimited.
+- A post stands where two edges meet, and a ball that hits it bounces straight back.
+- The goal alone wins. The player's notes are only marked right or wrong at the end.
 - Only defenders stop a shot. One that meets neither a defender nor the goal misses when it's back at its start, on the same heading.
-- A scoring shot goes through at least 2, 3 or 4 edges, by level, and the shortest one goes through a mirrored join. The shortest is the one through the fewest edges, which the game names after a miss (for ties, see above).
+- A scoring shot goes through at least 2, 3 or 4 edges, by level, and the shortest one goes through a mirrored join. The shortest is the one through the fewest edges, which the game names after a miss. Another shot that ties with it needn't be mirrored (small 508, `shoot e3 ne`), and a lucky shot may score without the right twists (small 14, `e2 nw`).
 - The same level and number always give the same field.
 - Noting a join drops any earlier notes on its two edges.
+- A replay rolls a practice kick by the notes, past defenders and the goal, for a practice kick's distance or until an edge with no note. It *fits* if it rolls the whole distance, with the children and the stop that were heard. It's *open* if it reaches an edge with no note, and its children so far begin the list that was heard. Otherwise it *clashes*.
+- A clash lists the notes that the ball went through before it first reached a child out of turn, or all that it went through if it reached none. A child after the last one that was heard is out of turn. Lists of notes give each once, in the order of "Your joins".
+- `replay` takes one number, in digits, of a kick that's been taken. So `replay 01` is kick 1, and `replay +1` is refused.
+- `check` gives every kick's verdict, and then any notes that no replay goes through, even after its clash. Before any kick it only says that there's none. Neither it nor `replay` changes anything, or counts as a kick or a hint.
+- The coach goes by the kicks alone, and not by the promise that every field has a scoring shot.
+- The coach names the kicks behind a ruled-out note or a certain join. They're picked by going from the newest to the oldest, and dropping each one if those still left show the same thing without it. That mustn't make a hint noticeably slower, even after 200 kicks on a large field.
+- After the joins, and before any tally, the ending lists the edges that each practice kick really left and came back by, if there were any kicks.
 - A line that can't be played, such as a shot from the wrong square, costs nothing. Case and blank lines are ignored.
 - After a shot, the player's kicks and hints are counted beside the kicks that the coach would need to be sure of a goal.
 - If the input ends first, the program stops without revealing anything. It exits with 0 whether or not the player scored, and with 2 for a wrong option or input that can't be read.
