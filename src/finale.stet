@@ -1,13 +1,20 @@
-// The end of the game, which draws the shot and reveals the joins.
+// The end of the game, which draws the shot and reveals the joins, and where the practice kicks
+// went.
 import ./drawing
 import ./field { Secrets }
 import ./grid { Ball, Edge }
 import ./joins { Joins, Link }
 import ./names
 import ./narration
-import ./playground { Playground, Shot }
+import ./playground { Playground, Report, Shot }
 
-pub fn after_shot(playground: Playground, secrets: Secrets, notes: Joins, kick: Ball) -> Text {
+pub fn after_shot(
+  playground: Playground,
+  secrets: Secrets,
+  notes: Joins,
+  reports: [Report],
+  kick: Ball,
+) -> Text {
   shot = playground.shoot(secrets.joins, kick)
   wraps = shot.wraps(playground.level).with_noun("time", "times")
   answer = "A scoring shot was {names.kick(secrets.solution)}."
@@ -19,21 +26,34 @@ pub fn after_shot(playground: Playground, secrets: Secrets, notes: Joins, kick: 
     :unjoined(_) => panic("a field's joins are complete")
   }
 
-  show(playground, secrets.joins, notes, shot, verdict)
+  show(playground, secrets.joins, notes, reports, shot, verdict)
 }
 
-pub fn after_giving_up(playground: Playground, secrets: Secrets, notes: Joins) -> Text {
+pub fn after_giving_up(
+  playground: Playground,
+  secrets: Secrets,
+  notes: Joins,
+  reports: [Report],
+) -> Text {
   shot = playground.shoot(secrets.joins, secrets.solution)
   show(
     playground,
     secrets.joins,
     notes,
+    reports,
     shot,
     "This shot would have scored: {names.kick(secrets.solution)}.",
   )
 }
 
-fn show(playground: Playground, joins: Joins, notes: Joins, shot: Shot, verdict: Str) -> Text {
+fn show(
+  playground: Playground,
+  joins: Joins,
+  notes: Joins,
+  reports: [Report],
+  shot: Shot,
+  verdict: Str,
+) -> Text {
   var lines: List<Text> = [drawing.draw(playground, shot.path)]
   lines += narration.journey(joins, shot)
   lines.push("\n{verdict}\n\nThe joins were:")
@@ -41,7 +61,20 @@ fn show(playground: Playground, joins: Joins, notes: Joins, shot: Shot, verdict:
     lines.push("  {narration.join(edge, link).pad_end(27)}{mark(notes, edge, link)}")
   }
 
+  if not reports.is_empty() { lines.push("\nYour practice kicks went through:") }
+  for at, report in reports {
+    lines.push("  Kick {at + 1}, {names.kick(report.kick)}: {route(joins, report.kick)}")
+  }
+
   lines.join("\n")
+}
+
+// Names the edges that a practice kick left and came back by.
+fn route(joins: Joins, kick: Ball) -> Text {
+  wraps = joins.crossings(joins.practice_path(kick))
+    .map(((edge, link)) => { "{names.edge(edge)} to {names.edge(link.partner)}" })
+
+  if wraps.is_empty() { "no edge" } else { wraps.join(", ") }
 }
 
 // Compares the player's notes with a real join.

@@ -79,7 +79,7 @@ pub fn Game.play(edit self, command: Command) -> Text uses nothing {
     :help => narration.help(@field.playground.level)
     :quit => {
       @is_over = true
-      finale.after_giving_up(@field.playground, @field.secrets(), @notes)
+      finale.after_giving_up(@field.playground, @field.secrets(), @notes, @reports)
     }
   }
 }
@@ -124,7 +124,7 @@ fn Game.shoot(edit self, kick: Ball) -> Text {
 
   @is_over = true
   secrets = @field.secrets()
-  ending = finale.after_shot(@field.playground, secrets, @notes, kick)
+  ending = finale.after_shot(@field.playground, secrets, @notes, @reports, kick)
   par = coach.kicks_needed(@field.playground, secrets.joins)
   "{ending}\n\n{narration.tally(@reports.size, @hints, par)}"
 }

@@ -58,6 +58,28 @@ test "a miss or giving up ends the game too, and names a scoring shot" {
   expect game.is_over and text.contains(verdict) and text.contains("green and teal, mirrored")
 }
 
+test "the ending lists the edges that each kick really went through, before any tally" {
+  (line, tally) = each(
+    ("quit", ""),
+    ("shoot a2 w", "\n\nYou used 3 practice kicks and 0 hints. The coach needs 1 kick here."),
+  )
+  var game = sample_game()
+  for move in ["kick a1 se", "kick h2 e", "kick b2 n", "join red green"] { _ = game.say(move) }
+  expect game.say(line).ends_with("""
+      green and teal, mirrored   (you had another pairing)
+
+    Your practice kicks went through:
+      Kick 1, a1 se: no edge
+      Kick 2, h2 e: green to teal, green to teal
+      Kick 3, b2 n: red to pink, red to pink{tally}
+    """)
+}
+
+test "with no kicks, giving up ends with the joins" {
+  var game = sample_game()
+  expect game.say("quit").ends_with("  green and teal, mirrored   (not noted)")
+}
+
 test "a shot from the wrong square isn't used up" {
   var game = sample_game()
   expect game.say("shoot f3 w") == "Take your shot from one of the ( ) spots: a2, b4."
@@ -198,7 +220,7 @@ test "a report keeps the children's order, and repeats" {
 // Reads the joins back from the end of a game, where a line is like "  red and pink, plain  (…)".
 fn revealed_joins(level: Level, ending: Str) -> Joins {
   (_, some(rest)) = ending.cut_text("The joins were:\n") else panic("the game is over")
-  lines = rest.lines().filter(line => line.starts_with("  "))
+  lines = rest.cut_text("\n\n").0.lines()
   expect lines.size == level.edge_count() / 2
 
   var joins = Joins.empty(level)
@@ -216,22 +238,37 @@ fn Game.child_on(self, ball: Ball) -> Text? {
   names.child(child)
 }
 
+table expected_roll(level: Level) -> Int {
+  :small  => 9
+  :medium => 17
+  :large  => 21
+}
+
 // A model of the words for a practice kick, which takes one step at a time.
 fn Game.expected_report(self, joins: Joins, kick: Ball) -> Text {
-  roll = match joins.level {
-    :small => 9
-    :medium => 17
-    :large => 21
-  }
-
   var ball = kick, passed = List<Text>()
-  for _ in 0..roll {
+  for _ in 0..expected_roll(joins.level) {
     ball = joins.step(ball) else panic("every join was revealed")
     if @child_on(ball) is some(name) { passed.push(name) }
   }
 
   if passed.is_empty() { passed.push("nobody") }
   "{names.kick(kick)}: passes {passed.join(", ")}, and stops at {names.square(ball.square)}."
+}
+
+// A model of a practice kick's line in the ending. It finds both edges from where the ball is.
+fn expected_route(joins: Joins, kick: Ball) -> Text {
+  var ball = kick, wraps = List<Text>()
+  for _ in 0..expected_roll(joins.level) {
+    ahead = joins.level.ahead(ball)
+    ball = joins.step(ball) else panic("every join was revealed")
+    if ahead is :edge(exit) and joins.level.ahead(ball.reversed()) is :edge(entry) {
+      wraps.push("{names.edge(exit.edge)} to {names.edge(entry.edge)}")
+    }
+  }
+
+  if wraps.is_empty() { wraps.push("no edge") }
+  "{names.kick(kick)}: {wraps.join(", ")}"
 }
 
 // A model of the lines under a drawn path. It finds the edge that the ball comes in by from where
@@ -252,6 +289,10 @@ fn expected_wraps(joins: Joins, path: [Ball]) -> List<Text> {
 
 fn listed_wraps(text: Str) -> List<Text> {
   text.lines().filter(line => line.contains("out by")).map(line => "{line.trim()}")
+}
+
+fn listed_routes(text: Str) -> List<Text> {
+  text.lines().filter(line => line.starts_with("  Kick ")).map(line => "{line}")
 }
 
 type Kicks = List<(u8, Heading)> where it.size <= 8
@@ -277,9 +318,13 @@ test "all that a game printed is true of the joins that it reveals" (
   var quitter = copy game
   given_up = quitter.say("quit")
   joins = revealed_joins(level, given_up)
+  var routes = List<Text>()
   for at, kick in practice {
     expect reports[at] == "Kick {at + 1}, {game.expected_report(joins, kick)}"
+    routes.push("  Kick {at + 1}, {expected_route(joins, kick)}")
   }
+
+  expect listed_routes(given_up) == routes
 
   answer = playground.shots().first_where(kick => {
     given_up.contains("This shot would have scored: {names.kick(kick)}.")
@@ -292,7 +337,7 @@ test "all that a game printed is true of the joins that it reveals" (
   shot = playground.shoot(joins, kick)
   wraps = expected_wraps(joins, shot.path)
   ending = game.say("shoot {names.kick(kick)}")
-  expect revealed_joins(level, ending) == joins
+  expect revealed_joins(level, ending) == joins and listed_routes(ending) == routes
   expect ending.starts_with(drawing.draw(playground, shot.path)) and listed_wraps(ending) == wraps
   expect ending.contains("GOAL! The ball wraps around the world {wraps.size} times")
     == (shot.ending is :goal)

@@ -117,6 +117,31 @@ pub fn Joins.step(self, ball: Ball) -> Ball? {
   }
 }
 
+// Returns the ball as it was kicked, and then after each step of a practice kick. The path ends
+// early at an edge that isn't joined.
+pub fn Joins.practice_path(self, kick: Ball) -> List<Ball> {
+  require @level.has(kick.square)
+
+  var path: List<Ball> = [kick], ball = kick
+  for _ in 0..@level.roll {
+    ball = @step(ball) else break
+    path.push(ball)
+  }
+
+  path
+}
+
+// Lists the joins that a path went through, in order, each by the edge that the ball left by.
+pub fn Joins.crossings(self, path: [Ball]) -> List<(Edge, Link)> {
+  var crossings = List<(Edge, Link)>()
+  for at in 1..path.size {
+    :edge(exit) = @level.ahead(path[at - 1]) else continue
+    crossings.push((exit.edge, @links[exit.edge] else panic("the ball went through this edge")))
+  }
+
+  crossings
+}
+
 // Where a ball is after this many steps.
 pub spec fn Joins.after(self, ball: Ball, steps: Int) -> Ball? {
   claim if result is some(end) { @level.has(end.square) }
