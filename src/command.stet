@@ -7,6 +7,7 @@ pub type Command =
   | kick(Ball)
   | join(Edge, Link)
   | unjoin(Edge)
+  | replay(number: Int)  // a practice kick, counting from 1
   | plan(Ball)
   | shoot(Ball)
   | hint
@@ -17,6 +18,8 @@ pub type Command =
 // A line that can't be played. It costs the player nothing.
 pub data Mistake { advice: Text }
 
+pub const replay_advice = "Give the number of a kick that you've taken, as in: replay 1"
+
 // Every square and edge that the command names is on this level's playground.
 pub spec fn Command.fits(self, level: Level) -> Bool {
   match self {
@@ -24,7 +27,7 @@ pub spec fn Command.fits(self, level: Level) -> Bool {
     :join(edge, link) =>
       edge != link.partner and edge < level.edge_count() and link.partner < level.edge_count()
     :unjoin(edge) => edge < level.edge_count()
-    :hint | :map | :help | :quit => true
+    :replay(_) | :hint | :map | :help | :quit => true
   }
 }
 
@@ -37,6 +40,7 @@ pub fn parse(level: Level, line: Str) -> Command {
     ["join", first, second] => parse_join(level, first, second, "plain")
     ["join", first, second, twist] => parse_join(level, first, second, twist)
     ["unjoin", edge] => :unjoin(parse_edge(level, edge))
+    ["replay", digits] if digits.parse_digits(10) is some(number) => :replay(number)
     ["plan", square, heading] => :plan(parse_kick(level, square, heading))
     ["shoot", square, heading] => :shoot(parse_kick(level, square, heading))
     ["hint"] => :hint
@@ -48,6 +52,7 @@ pub fn parse(level: Level, line: Str) -> Command {
     }
     ["join", ..] => fail Mistake { advice: "Give two edges, as in: join red blue mirrored" }
     ["unjoin", ..] => fail Mistake { advice: "Give one edge, as in: unjoin red" }
+    ["replay", ..] => fail Mistake { advice: replay_advice }
     else => fail Mistake { advice: "I don't know that command. Type help to see them all." }
   }
 }

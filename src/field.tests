@@ -118,5 +118,5 @@ test "where two scoring shots cross as many edges, the solution is one with a mi
   field = Field.deal(level, u64(number))
   [first, second] = scoring_shots(field.playground, field.joins) else panic("two shots score")
   expect first.wraps(level) == second.wraps(level) and first.path[0] == field.solution
-  expect narration.journey(field.joins, first).any(line => line.ends_with("(mirrored)"))
+  expect narration.journey(field.joins, first.path).any(line => line.ends_with("(mirrored)"))
 }

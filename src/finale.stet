@@ -55,7 +55,7 @@ fn show(
   verdict: Str,
 ) -> Text {
   var lines: List<Text> = [drawing.draw(playground, shot.path)]
-  lines += narration.journey(joins, shot)
+  lines += narration.journey(joins, shot.path)
   lines.push("\n{verdict}\n\nThe joins were:")
   for (edge, link) in joins.pairs() {
     lines.push("  {narration.join(edge, link).pad_end(27)}{mark(notes, edge, link)}")

@@ -2,7 +2,7 @@
 part secrecy
 
 import ./coach { Hint }
-import ./command { Command, Mistake }
+import ./command { Command, Mistake, replay_advice }
 import ./drawing
 import ./field { Field }
 import ./finale
@@ -11,6 +11,7 @@ import ./joins { Joins }
 import ./names
 import ./narration
 import ./playground { Playground, Report }
+import ./replay { Replay }
 
 pub type Game {
   field: Field,
@@ -38,10 +39,15 @@ pub fn Game.play(edit self, command: Command) -> Text uses nothing {
   claim identical(@field, old @field)
   claim if not @is_over { Field.secrets never called }
 
-  // Only giving up or a shot from a spot ends the game. A shot from elsewhere is the only command
-  // that's refused, and that costs nothing.
+  // Only giving up or a shot from a spot ends the game. Only a shot from elsewhere or a replay of a
+  // kick that wasn't taken is refused, and that costs nothing.
   claim @is_over == (old @is_over or ends_the_game(@field.playground, command))
-  claim fails == (command is :shoot(kick) and not @field.playground.spots.has(kick.square))
+  claim fails == match command {
+    :shoot(kick) => not @field.playground.spots.has(kick.square)
+    :replay(number) => number < 1 or number > old @reports.size
+    else => false
+  }
+
   claim if fails { identical(self, old self) }
 
   // The reports are those of the kicks that the player asked for, and no others.
@@ -69,6 +75,7 @@ pub fn Game.play(edit self, command: Command) -> Text uses nothing {
       @notes.unjoin(edge)
       narration.notes(@notes)
     }
+    :replay(number) => @replay(number)
     :plan(kick) => plan(@field.playground, @notes, kick)
     :shoot(kick) => @shoot(kick)
     :hint => {
@@ -100,6 +107,19 @@ fn Game.hint(self) -> Hint {
   coach.hint(@field.playground, @reports, @notes)
 }
 
+fn Game.replay(self, number: Int) -> Text {
+  if not (1 <= number <= @reports.size) { fail Mistake { advice: replay_advice } }
+
+  report = @reports[number - 1]
+  replay = Replay(@field.playground, @notes, report)
+  var lines: List<Text> = [drawing.draw(@field.playground, replay.path)]
+  lines += narration.journey(@notes, replay.path)
+  lines.push(narration.report(number, report))
+  lines.push(narration.replayed(replay))
+  lines.push(narration.verdict(number, replay.verdict))
+  lines.join("\n")
+}
+
 // Draws what a shot would do if the player's notes were right.
 fn plan(playground: Playground, notes: Joins, kick: Ball) -> Text {
   shot = playground.shoot(notes, kick)
@@ -111,7 +131,7 @@ fn plan(playground: Playground, notes: Joins, kick: Ball) -> Text {
   }
 
   var lines: List<Text> = [drawing.draw(playground, shot.path)]
-  lines += narration.journey(notes, shot)
+  lines += narration.journey(notes, shot.path)
   lines.push("Going by your joins, {outcome}.")
   lines.join("\n")
 }

@@ -114,6 +114,34 @@ test "a plan follows the player's joins, right or wrong" {
   expect not game.is_over
 }
 
+test "a replay follows the player's joins, right or wrong" {
+  var game = sample_game()
+  _ = game.say("kick f2 e")
+  expect game.say("replay 1").ends_with("""
+    Kick 1, f2 e: passes Ben, KIM, and stops at g3.
+    By your joins: passes Ben, and reaches green with 7 squares to go.
+    Kick 1 is open at green. Still to pass: KIM.
+    """)
+  _ = game.say("join teal green")
+  expect game.say("replay 1").ends_with("""
+      1  out by green from h2, in by teal at a2 e
+    Kick 1, f2 e: passes Ben, KIM, and stops at g3.
+    By your joins: passes Ben, Ann, TOM, Ben, and stops at g2.
+    Kick 1 clashes. At least one of these is wrong: green and teal, plain.
+    """)
+  _ = game.say("join teal green mirrored")
+  expect game.say("replay 1").ends_with("and stops at g3.\nKick 1 fits your joins.")
+}
+
+test "only a kick that was taken can be replayed" {
+  var game = sample_game()
+  _ = game.say("kick f2 e")
+  before = copy game
+  rest = each("", "0", "2", "-1", "+1", "one", "1 1", "9223372036854775807", "99999999999999999999")
+  expect game.say("replay {rest}") == "Give the number of a kick that you've taken, as in: replay 1"
+  expect game == before
+}
+
 test "a wrong pairing is marked on both of the joins that it touches" {
   var game = sample_game()
   _ = game.say("join pink gold")
@@ -199,6 +227,7 @@ test "two fields whose joins differ answer alike, until a kick tells them apart"
       "hint",
       "join red pink",
       "plan b4 n",
+      "replay 1",
       "map",
       "shoot c3 n",
       "hint",

@@ -1,9 +1,10 @@
 // Puts the game into words.
 import ./coach { Hint }
-import ./grid { Edge, Level }
+import ./grid { Ball, Edge, Level }
 import ./joins { Joins, Link }
 import ./names
-import ./playground { Report, Shot }
+import ./playground { Child, Report }
+import ./replay { Replay, Verdict }
 
 pub const legend = "[G] goal   ( ) shooting spot   o post   Defenders' names are in CAPITALS."
 
@@ -19,6 +20,7 @@ pub fn help(level: Level) -> Text {
                       passes and where it stops.
       join red blue   Note a join that you believe in. Add "mirrored" for a twist.
       unjoin red      Take one back.
+      replay 2        Roll practice kick 2 again, going by your own joins.
       plan c3 ne      Draw a shot from any square, going by your own joins. A kick
                       can be retraced backward, so try planning from the goal.
       shoot c3 ne     Take your one shot, from a ( ) spot. The ball rolls until it
@@ -29,9 +31,12 @@ pub fn help(level: Level) -> Text {
     """
 }
 
+fn child_list(children: [Child]) -> Text {
+  if children.is_empty() { "nobody" } else { children.map(child => names.child(child)).join(", ") }
+}
+
 pub fn report(number: Int, report: Report) -> Text {
-  passed = report.passed.map(child => names.child(child)).join(", ")
-  heard = if passed.is_empty() { "nobody" } else { passed }
+  heard = child_list(report.passed)
   "Kick {number}, {names.kick(report.kick)}: passes {heard}, and stops at {names.square(report.stop)}."
 }
 
@@ -39,9 +44,32 @@ pub fn join(edge: Edge, link: Link) -> Text {
   "{names.edge(edge)} and {names.edge(link.partner)}, {link.twist.name}"
 }
 
+fn join_list(joins: [(Edge, Link)]) -> Text {
+  joins.map(((edge, link)) => join(edge, link)).join("; ")
+}
+
 pub fn notes(notes: Joins) -> Text {
-  joins = notes.pairs().map(((edge, link)) => join(edge, link))
-  if joins.is_empty() { "You have no joins noted." } else { "Your joins: {joins.join("; ")}." }
+  joins = notes.pairs()
+  if joins.is_empty() { "You have no joins noted." } else { "Your joins: {join_list(joins)}." }
+}
+
+pub fn replayed(replay: Replay) -> Text {
+  finish = match replay.finish {
+    :stopped(square) => "stops at {names.square(square)}"
+    :unjoined(edge, left) => "reaches {names.edge(edge)} with {left.with_noun("square")} to go"
+  }
+
+  "By your joins: passes {child_list(replay.passed)}, and {finish}."
+}
+
+pub fn verdict(number: Int, verdict: Verdict) -> Text {
+  match verdict {
+    :fits => "Kick {number} fits your joins."
+    :open(edge, still_to_pass) =>
+      "Kick {number} is open at {names.edge(edge)}. Still to pass: {child_list(still_to_pass)}."
+    :clashes(suspects) =>
+      "Kick {number} clashes. At least one of these is wrong: {join_list(suspects)}."
+  }
 }
 
 pub fn hint(hint: Hint) -> Text {
@@ -59,18 +87,18 @@ pub fn hint(hint: Hint) -> Text {
 
 // One line for each wrap, numbered as in the drawing, and one if the ball hits a post. A ball that
 // hits one only ever rolls between two posts, so it has no wraps.
-pub fn journey(joins: Joins, shot: Shot) -> List<Text> {
+pub fn journey(joins: Joins, path: [Ball]) -> List<Text> {
   var lines = List<Text>()
-  for at in 1..shot.path.size {
-    :edge(exit) = joins.level.ahead(shot.path[at - 1]) else continue
+  for at in 1..path.size {
+    :edge(exit) = joins.level.ahead(path[at - 1]) else continue
     link = joins.links[exit.edge] else panic("the ball went through this edge")
     number = "{lines.size + 1}".pad_start(3)
-    out = "out by {names.edge(exit.edge)} from {names.square(shot.path[at - 1].square)}"
-    back = "in by {names.edge(link.partner)} at {names.kick(shot.path[at])}"
+    out = "out by {names.edge(exit.edge)} from {names.square(path[at - 1].square)}"
+    back = "in by {names.edge(link.partner)} at {names.kick(path[at])}"
     lines.push("{number}  {out}, {back}{if link.twist == :mirrored { " (mirrored)" } else { "" }}")
   }
 
-  if shot.path[..shot.path.size - 1].any(ball => joins.level.ahead(ball) is :post) {
+  if path[..path.size - 1].any(ball => joins.level.ahead(ball) is :post) {
     lines.push("The ball hits a post, and bounces straight back.")
   }
 
