@@ -13,6 +13,7 @@ It reads and prints whole lines, and needs a UTF-8 terminal that's 80 columns wi
 | `kick c3 ne` | Takes a practice kick from any square, in one of eight directions. It rolls 9, 17 or 21 squares, by level. |
 | `join red blue`, `join red blue mirrored`, `unjoin red` | Keeps your notes on the joins. |
 | `replay 2` | Rolls practice kick 2 again by your notes, and says whether it fits them, is open at an edge with no note, or clashes. |
+| `check` | Gives that verdict for every kick, and lists any notes that no kick tests. |
 | `plan c3 ne` | Draws a shot from any square, going by your notes. |
 | `shoot f4 sw` | Takes your one shot, from a `( )` spot, and then draws its path and reveals the joins. |
 | `hint` | Asks the coach, who corrects a note, gives a join or a shot that's certain, or suggests a kick. |

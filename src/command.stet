@@ -8,6 +8,7 @@ pub type Command =
   | join(Edge, Link)
   | unjoin(Edge)
   | replay(number: Int)  // a practice kick, counting from 1
+  | check
   | plan(Ball)
   | shoot(Ball)
   | hint
@@ -27,7 +28,7 @@ pub spec fn Command.fits(self, level: Level) -> Bool {
     :join(edge, link) =>
       edge != link.partner and edge < level.edge_count() and link.partner < level.edge_count()
     :unjoin(edge) => edge < level.edge_count()
-    :replay(_) | :hint | :map | :help | :quit => true
+    :replay(_) | :check | :hint | :map | :help | :quit => true
   }
 }
 
@@ -41,6 +42,7 @@ pub fn parse(level: Level, line: Str) -> Command {
     ["join", first, second, twist] => parse_join(level, first, second, twist)
     ["unjoin", edge] => :unjoin(parse_edge(level, edge))
     ["replay", digits] if digits.parse_digits(10) is some(number) => :replay(number)
+    ["check"] => :check
     ["plan", square, heading] => :plan(parse_kick(level, square, heading))
     ["shoot", square, heading] => :shoot(parse_kick(level, square, heading))
     ["hint"] => :hint

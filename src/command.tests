@@ -14,9 +14,10 @@ test "a square has to be on this level's playground" {
 }
 
 test "anything else is a mistake" {
-  expect parse(:small, each("", "kick a1 up", "kick a1 n 5", "quit now", "dance")) fails Mistake {
-    ..,
-  }
+  expect parse(
+    :small,
+    each("", "kick a1 up", "kick a1 n 5", "quit now", "check 1", "dance"),
+  ) fails Mistake { .. }
 }
 
 test "a join is between two different edges of this playground" {

@@ -11,7 +11,7 @@ import ./joins { Joins }
 import ./names
 import ./narration
 import ./playground { Playground, Report }
-import ./replay { Replay }
+import ./replay { Replay, untested_notes }
 
 pub type Game {
   field: Field,
@@ -76,6 +76,7 @@ pub fn Game.play(edit self, command: Command) -> Text uses nothing {
       narration.notes(@notes)
     }
     :replay(number) => @replay(number)
+    :check => @check()
     :plan(kick) => plan(@field.playground, @notes, kick)
     :shoot(kick) => @shoot(kick)
     :hint => {
@@ -117,6 +118,17 @@ fn Game.replay(self, number: Int) -> Text {
   lines.push(narration.report(number, report))
   lines.push(narration.replayed(replay))
   lines.push(narration.verdict(number, replay.verdict))
+  lines.join("\n")
+}
+
+fn Game.check(self) -> Text {
+  if @reports.is_empty() { return "You haven't taken a practice kick yet." }
+
+  replays = @reports.map(report => Replay(@field.playground, @notes, report))
+  var lines = List<Text>()
+  for at, replay in replays { lines.push(narration.verdict(at + 1, replay.verdict)) }
+  untested = untested_notes(@notes, replays)
+  if not untested.is_empty() { lines.push(narration.untested(untested)) }
   lines.join("\n")
 }
 

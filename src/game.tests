@@ -142,6 +142,37 @@ test "only a kick that was taken can be replayed" {
   expect game == before
 }
 
+test "a check gives each kick's verdict, and then the notes that no kick tests" {
+  var game = sample_game()
+  _ = game.say("join gold blue")
+  expect game.say("check") == "You haven't taken a practice kick yet."
+
+  for move in ["kick a1 se", "kick f2 e", "kick b2 n", "join teal green"] { _ = game.say(move) }
+  expect game.say("check") == """
+    Kick 1 fits your joins.
+    Kick 2 clashes. At least one of these is wrong: green and teal, plain.
+    Kick 3 is open at red. Still to pass: Ann, Ann.
+    No kick tests: blue and gold, plain.
+    """
+  _ = game.say("unjoin blue")
+  expect game.say("check").ends_with("Still to pass: Ann, Ann.")
+}
+
+test "a note that a replay only goes through after its clash is neither blamed nor untested" {
+  var game = sample_game()
+  for move in ["kick h2 e", "join green pink", "join red gold"] { _ = game.say(move) }
+  expect game.say("check")
+    == "Kick 1 clashes. At least one of these is wrong: green and pink, plain."
+}
+
+test "a replay or a check changes nothing" {
+  var game = sample_game()
+  for move in ["kick f2 e", "join teal green"] { _ = game.say(move) }
+  before = copy game
+  _ = game.say(each("replay 1", "check"))
+  expect game == before
+}
+
 test "a wrong pairing is marked on both of the joins that it touches" {
   var game = sample_game()
   _ = game.say("join pink gold")
@@ -228,6 +259,7 @@ test "two fields whose joins differ answer alike, until a kick tells them apart"
       "join red pink",
       "plan b4 n",
       "replay 1",
+      "check",
       "map",
       "shoot c3 n",
       "hint",

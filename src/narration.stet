@@ -21,6 +21,7 @@ pub fn help(level: Level) -> Text {
       join red blue   Note a join that you believe in. Add "mirrored" for a twist.
       unjoin red      Take one back.
       replay 2        Roll practice kick 2 again, going by your own joins.
+      check           See which of your practice kicks your joins explain.
       plan c3 ne      Draw a shot from any square, going by your own joins. A kick
                       can be retraced backward, so try planning from the goal.
       shoot c3 ne     Take your one shot, from a ( ) spot. The ball rolls until it
@@ -71,6 +72,8 @@ pub fn verdict(number: Int, verdict: Verdict) -> Text {
       "Kick {number} clashes. At least one of these is wrong: {join_list(suspects)}."
   }
 }
+
+pub fn untested(notes: [(Edge, Link)]) -> Text { "No kick tests: {join_list(notes)}." }
 
 pub fn hint(hint: Hint) -> Text {
   match hint {

@@ -53,3 +53,8 @@ fn notes_used(notes: Joins, path: [Ball]) -> List<(Edge, Link)> {
     crossings.any(((left_by, _)) => left_by == edge or left_by == link.partner)
   })
 }
+
+// Lists the notes that no replay goes through, before or after a clash.
+pub fn untested_notes(notes: Joins, replays: [Replay]) -> List<(Edge, Link)> {
+  notes.pairs().filter(note => not replays.any(replay => notes_used(notes, replay.path).has(note)))
+}
