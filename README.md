@@ -16,7 +16,7 @@ It reads and prints whole lines, and needs a UTF-8 terminal that's 80 columns wi
 | `check` | Gives that verdict for every kick, and lists any notes that no kick tests. |
 | `plan c3 ne` | Draws a shot from any square, going by your notes. |
 | `shoot f4 sw` | Takes your one shot, from a `( )` spot, and then draws its path and reveals the joins. |
-| `hint` | Asks the coach, who corrects a note, gives a join or a shot that's certain, or suggests a kick. |
+| `hint` | Asks the coach, who corrects a note, gives a join or a shot that's certain, or suggests a kick. A hint about a note or a join names the kicks that show it. |
 | `map`, `help`, `quit` | Shows the playground and your kicks, explains the rules, or gives up. |
 
 Here is `shoot f4 sw` on small field 1. Matching numbers mark where the ball left and came back. Where a path meets itself you'll see `+` or `X`, or `*` on an edge.

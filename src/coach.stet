@@ -1,7 +1,7 @@
 // Gives hints. The coach is handed only what the player has: the playground, the reports of the
 // practice kicks and the player's own notes.
 import random
-import ./deduction { candidates, explains }
+import ./deduction { Sifted, candidates, explains, needed_reports, sift }
 import ./grid { Ball, Edge, Heading }
 import ./joins { Joins, Link }
 import ./playground { Playground, Report }
@@ -9,16 +9,17 @@ import ./playground { Playground, Report }
 // Practice kicks are compared on this many candidates, which keeps a hint quick.
 const sample_size = 200
 
+// `kicks` has the positions of the reports that show it, oldest first.
 pub type Hint =
-  | ruled_out(Edge, Link)  // one of the player's notes can't be right
-  | certain(Edge, Link)    // a join that's missing from the notes
+  | ruled_out(Edge, Link, kicks: List<Int>)  // one of the player's notes can't be right
+  | certain(Edge, Link, kicks: List<Int>)    // a join that's missing from the notes
   | shoot(Ball)
   | practice(Ball)
 
 pub spec fn is_true(hint: Hint, playground: Playground, joins: Joins) -> Bool {
   match hint {
-    :ruled_out(edge, link) => joins.links[edge] != link
-    :certain(edge, link) => joins.links[edge] == link
+    :ruled_out(edge, link, _) => joins.links[edge] != link
+    :certain(edge, link, _) => joins.links[edge] == link
     :shoot(kick) => playground.spots.has(kick.square)
       and joins.level.has(kick.square)
       and playground.shoot(joins, kick).ending is :goal
@@ -45,15 +46,19 @@ pub fn hint(playground: Playground, reports: [Report], notes: Joins) -> Hint {
     }
   }
 
-  possible = candidates(playground, reports)
+  Sifted { possible, rejects } = sift(playground, reports)
   for (edge, link) in notes.pairs() {
-    if possible.all(joins => joins.links[edge] != link) { return :ruled_out(edge, link) }
+    if possible.all(joins => joins.links[edge] != link) {
+      rivals = rejects.filter(reject => reject.joins.links[edge] == link)
+      return :ruled_out(edge, link, needed_reports(playground, reports, rivals))
+    }
   }
 
   example = possible.first() else panic("the real joins always fit the reports")
   for (edge, link) in example.pairs() {
     if notes.links[edge] != link and possible.all(joins => joins.links[edge] == link) {
-      return :certain(edge, link)
+      rivals = rejects.filter(reject => reject.joins.links[edge] != link)
+      return :certain(edge, link, needed_reports(playground, reports, rivals))
     }
   }
 

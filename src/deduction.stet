@@ -20,9 +20,48 @@ pub fn candidates(playground: Playground, reports: [Report]) -> List<Joins> {
     if explains(joins, playground, reports) { result.has(joins) }
   }
 
-  completions(Joins.empty(playground.level)).filter(joins => {
-    reports.all(report => playground.practice(joins, report.kick) == report)
-  })
+  sift(playground, reports).possible
+}
+
+// Joins that the reports rule out. `misfit` is the position of the oldest report that does so.
+pub data Reject { joins: Joins, misfit: Int }
+
+pub data Sifted { possible: List<Joins>, rejects: List<Reject> }
+
+// Sorts every way to join the edges by whether it fits the reports.
+pub fn sift(playground: Playground, reports: [Report]) -> Sifted {
+  require every report in reports { playground.level.has(report.kick.square) }
+
+  var possible = List<Joins>(), rejects = List<Reject>()
+  for joins in completions(Joins.empty(playground.level)) {
+    match reports.find_where(report => playground.practice(joins, report.kick) != report) {
+      some(misfit) => rejects.push(Reject { joins, misfit })
+      none => possible.push(joins)
+    }
+  }
+
+  Sifted { possible, rejects }
+}
+
+// Returns the positions of the reports that are needed to rule out all of these rivals, oldest
+// first. They're the ones that remain after going from the newest to the oldest, and dropping each
+// that the rest can do without.
+//
+// Trying each drop would sift the joins again for every report. But a report has to stay only if
+// it's the oldest misfit of a rival that fits the newer ones that stayed, so this goes straight
+// from one that stays to the next.
+pub fn needed_reports(
+  playground: Playground,
+  reports: [Report],
+  take rivals: List<Reject>,
+) -> List<Int> {
+  var needed = List<Int>(), left = rivals
+  loop {
+    newest = left.max_by(rival => rival.misfit)?.misfit else return needed
+    needed.insert(0, newest)
+    report = reports[newest]
+    left.retain(rival => playground.practice(rival.joins, report.kick) == report)
+  }
 }
 
 spec fn completes(full: Joins, partial: Joins) -> Bool {

@@ -185,10 +185,10 @@ test "the coach corrects a note, gives a join, and then the shot" {
   expect game.say("hint").starts_with("Coach: No shot is sure to score yet. Try: kick ")
 
   _ = game.say("kick f2 e")
-  expect game.say("hint") == "Coach: Your kicks rule out green and teal, plain. Try: unjoin green"
+  expect game.say("hint") == "Coach: Kick 1 rules out green and teal, plain. Try: unjoin green"
   _ = game.say("unjoin green")
   expect game.say("hint")
-    == "Coach: Your kicks leave green only one choice. Try: join green teal mirrored"
+    == "Coach: Kick 1 leaves green only one choice. Try: join green teal mirrored"
   _ = game.say("join green teal mirrored")
   expect game.say("hint") == "Coach: You've heard enough to be sure of a goal. Try: shoot a2 w"
 }
@@ -419,8 +419,21 @@ test "with every join noted, a plan draws and lists what the shot then does" {
 test "a hint about a join names both of its edges, and its twist" {
   (twist, word) = each((Twist.plain, "plain"), (Twist.mirrored, "mirrored"))
   link = Link { partner: 9, twist }
-  expect narration.hint(:ruled_out(6, link))
-    == "Coach: Your kicks rule out plum and navy, {word}. Try: unjoin plum"
-  expect narration.hint(:certain(6, link))
-    == "Coach: Your kicks leave plum only one choice. Try: join plum navy {word}"
+  expect narration.hint(:ruled_out(6, link, [0, 2]))
+    == "Coach: Kicks 1 and 3 rule out plum and navy, {word}. Try: unjoin plum"
+  expect narration.hint(:certain(6, link, [0, 2]))
+    == "Coach: Kicks 1 and 3 leave plum only one choice. Try: join plum navy {word}"
+}
+
+test "a hint lists its kicks in plain English" {
+  link = Link { partner: 1, twist: :plain }
+  expect narration.hint(:ruled_out(0, link, [1999])).starts_with("Coach: Kick 2000 rules out red")
+  expect narration.hint(:certain(0, link, [0, 1, 4, 9]))
+    .starts_with("Coach: Kicks 1, 2, 5 and 10 leave red only")
+}
+
+test "of two kicks that show the same thing, the coach names the older" {
+  var game = sample_game()
+  for move in ["kick a1 se", "kick f2 e", "kick h2 w", "kick f2 e"] { _ = game.say(move) }
+  expect game.say("hint").starts_with("Coach: Kick 2 leaves green only one choice.")
 }

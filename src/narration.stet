@@ -77,15 +77,24 @@ pub fn untested(notes: [(Edge, Link)]) -> Text { "No kick tests: {join_list(note
 
 pub fn hint(hint: Hint) -> Text {
   match hint {
-    :ruled_out(edge, link) =>
-      "Coach: Your kicks rule out {join(edge, link)}. Try: unjoin {names.edge(edge)}"
-    :certain(edge, link) => {
+    :ruled_out(edge, link, kicks) =>
+      "Coach: {kicks_that(kicks, "rule")} out {join(edge, link)}. Try: unjoin {names.edge(edge)}"
+    :certain(edge, link, kicks) => {
+      reason = "{kicks_that(kicks, "leave")} {names.edge(edge)} only one choice"
       edges = "{names.edge(edge)} {names.edge(link.partner)}"
-      "Coach: Your kicks leave {names.edge(edge)} only one choice. Try: join {edges} {link.twist.name}"
+      "Coach: {reason}. Try: join {edges} {link.twist.name}"
     }
     :shoot(kick) => "Coach: You've heard enough to be sure of a goal. Try: shoot {names.kick(kick)}"
     :practice(kick) => "Coach: No shot is sure to score yet. Try: kick {names.kick(kick)}"
   }
+}
+
+// Gives "Kick 3 rules" or "Kicks 1, 2 and 3 rule", from the positions of their reports.
+fn kicks_that(kicks: [Int], verb: Str) -> Text {
+  numbers = kicks.map(at => "{at + 1}")
+  last = numbers.last() else panic("without a kick, any join is possible and none is certain")
+  if numbers.size == 1 { return "Kick {last} {verb}s" }
+  "Kicks {numbers[..numbers.size - 1].join(", ")} and {last} {verb}"
 }
 
 // One line for each wrap, numbered as in the drawing, and one if the ball hits a post. A ball that

@@ -31,11 +31,21 @@ done
   head -c 200000 /dev/zero | tr '\0' x
   printf '\n\377\376\n'
   yes 'kick a2 e' | head -n 2000
-  printf 'hint\nmap\nquit\n'
+  printf 'hint\nmap\nreplay 2000\ncheck\nquit\n'
 } | "$PROGRAM" --level large --field 1 > out
 [ "$(grep -c "^I don't know that command" out)" = 2 ]
-[ "$(grep -c '^Kick 2000, a2 e' out)" = 2 ]
+[ "$(grep -c '^Kick 2000, a2 e' out)" = 3 ]
+[ "$(grep -c '^Kick [0-9]* is open at gold' out)" = 2001 ]
 grep -q '^The joins were:' out
+grep -q '^  Kick 2000, a2 e: gold to ' out
+
+# A kick between two posts rules nothing out, so every set of joins is tried on each of these. That
+# takes a second or two, where doing it again for each kick that's dropped would take minutes.
+{
+  yes 'kick a1 se' | head -n 198
+  printf 'kick a1 n\nkick b1 n\njoin red blue\nhint\n'
+} | timeout 30 "$PROGRAM" --level large --field 1 > out
+grep -q '^Coach: Kick 199 rules out red and blue, plain' out
 
 # Input that can't be read, here a folder, exits with 2 and reveals nothing.
 code=0

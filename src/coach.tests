@@ -1,0 +1,60 @@
+import ./field { Field }
+import ./grid { Level }
+
+// A model of how the coach picks kicks, which works the candidates out again for each one.
+fn expected_kicks(
+  playground: Playground,
+  reports: [Report],
+  holds: fn(Joins) -> Bool,
+) -> List<Int> {
+  var left = List.filled_by(reports.size, at => at)
+  for dropped in reverse 0..reports.size {
+    rest = left.filter(at => at != dropped)
+    if candidates(playground, rest.map(at => reports[at])).all(holds) { left = rest }
+  }
+
+  left
+}
+
+type Kicks = List<(u8, Heading)> where it.size <= 6
+
+// Asks for hints and follows them, for as long as they're about the notes.
+fn expect_kicks_as_in_the_model(field: Field, kicks: [(u8, Heading)]) {
+  playground = field.playground
+  squares = playground.level.squares()
+  reports = kicks.map(((at, heading)) => {
+    field.practice(Ball { square: squares[at % squares.size], heading })
+  })
+
+  var notes = Joins.empty(playground.level)
+  notes.join(0, Link { partner: 1, twist: :plain })
+  notes.join(2, Link { partner: 5, twist: :mirrored })
+  loop {
+    match hint(playground, reports, notes) {
+      :ruled_out(edge, link, named) => {
+        expect named == expected_kicks(playground, reports, joins => joins.links[edge] != link)
+        notes.unjoin(edge)
+      }
+      :certain(edge, link, named) => {
+        expect named == expected_kicks(playground, reports, joins => joins.links[edge] == link)
+        notes.join(edge, link)
+      }
+      :shoot(_) | :practice(_) => return
+    }
+  }
+}
+
+test "the coach names the kicks that remain after dropping spare ones, newest first" (
+  is_small: Bool,
+  number: u64,
+  kicks: Kicks,
+) {
+  set_time_limit(120s)
+  expect_kicks_as_in_the_model(Field.deal(if is_small { :small } else { :medium }, number), kicks)
+}
+
+// The model is too slow to try many large fields.
+test "the coach picks kicks the same way on a large field" {
+  set_time_limit(120s)
+  expect_kicks_as_in_the_model(Field.deal(:large, 3), [(1, :se), (40, :n), (1, :se), (70, :w)])
+}
