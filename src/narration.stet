@@ -29,6 +29,9 @@ pub fn help(level: Level) -> Text {
       hint            Ask the coach, who knows only what your kicks have shown.
       map             See the playground and all that you've learned.
       help, quit      Read this again, or give up and see the answer.
+
+    In a drawing, matching numbers mark where the ball left and came back. Where
+    a path meets itself you'll see + or X, or * on an edge.
     """
 }
 
