@@ -1,4 +1,4 @@
-import ./grid { Heading, Level, ball }
+import ./grid { Edge, Heading, Level, ball }
 import ./joins { Link, Twist }
 import ./samples { klein_bottle, yard }
 
@@ -464,4 +464,103 @@ test "of two kicks that show the same thing, the coach names the older" {
   var game = sample_game()
   for move in ["kick a1 se", "kick f2 e", "kick h2 w", "kick f2 e"] { _ = game.say(move) }
   expect game.say("hint").starts_with("Coach: Kick 2 leaves green only one choice.")
+}
+
+// `through` has both edges of every note that the ball went through.
+data ModelReplay { path: List<Ball>, line: Text, verdict: Text, through: Set<Edge> }
+
+fn or_nobody(children: [Text]) -> Text {
+  if children.is_empty() { "nobody" } else { children.join(", ") }
+}
+
+// Writes the notes on these edges.
+fn Game.notes_on(self, edges: Set<Edge>) -> Text {
+  var listed = List<Text>()
+  for edge in 0..10 {
+    if edges.has(edge) and @notes.links[edge] is some(link) and edge < link.partner {
+      listed.push("{names.edge(edge)} and {names.edge(link.partner)}, {link.twist.name}")
+    }
+  }
+
+  listed.join("; ")
+}
+
+// A model of a replay's words, which takes one step at a time.
+fn Game.expected_replay(self, number: Int) -> ModelReplay {
+  report = @reports[number - 1]
+  heard = report.passed.map(child => names.child(child))
+  var ball = report.kick, path: List<Ball> = [report.kick], left = expected_roll(@notes.level)
+  var passed = List<Text>(), through = Set<Edge>(), blamed = Set<Edge>(), stuck_at = ""
+  while left > 0 {
+    if @notes.level.ahead(ball) is :edge(exit) {
+      link = @notes.links[exit.edge] else {
+        stuck_at = names.edge(exit.edge)
+        break
+      }
+
+      through.extend([exit.edge, link.partner])
+      if heard.starts_with(passed) { blamed.extend([exit.edge, link.partner]) }
+    }
+
+    ball = @notes.step(ball) else panic("that edge has a note")
+    path.push(ball)
+    left -= 1
+    if @child_on(ball) is some(name) { passed.push(name) }
+  }
+
+  finish = match left {
+    0 => "stops at {names.square(ball.square)}"
+    1 => "reaches {stuck_at} with 1 square to go"
+    else => "reaches {stuck_at} with {left} squares to go"
+  }
+
+  verdict = if left == 0 and passed == heard and ball.square == report.stop {
+    "fits your joins"
+  } else if left > 0 and heard.starts_with(passed) {
+    "is open at {stuck_at}. Still to pass: {or_nobody(heard[passed.size..])}"
+  } else {
+    "clashes. At least one of these is wrong: {@notes_on(blamed)}"
+  }
+
+  line = "By your joins: passes {or_nobody(passed)}, and {finish}."
+  ModelReplay { path, line, verdict: "Kick {number} {verdict}.", through }
+}
+
+// What the player noted about each of a field's joins.
+type Belief = right | wrong_twist | other_partner(u8) | nothing
+
+test "replays and checks agree with a model, whatever was noted" (
+  level: Level,
+  number: u64,
+  kicks: Kicks,
+  beliefs: [Belief; 5],
+) {
+  set_time_limit(120s)
+  var game = Game.new(Field.deal(level, number))
+  for at, (edge, link) in game.field.secrets().joins.pairs() {
+    (partner, twist) = match beliefs[at] {
+      :right => (link.partner, link.twist)
+      :wrong_twist => (link.partner, Twist.all[1 - Int(link.twist)])
+      :other_partner(other) => (Int(other) % level.edge_count(), link.twist)
+      :nothing => continue
+    }
+
+    _ = game.say("join {names.edge(edge)} {names.edge(partner)} {twist.name}")
+  }
+
+  squares = level.squares()
+  var verdicts = List<Text>(), untested = Set.of(List.filled_by(10, edge => Edge(edge)))
+  for index, (at, heading) in kicks {
+    heard = game.play(:kick(Ball { square: squares[at % squares.size], heading }))
+    model = game.expected_replay(index + 1)
+    text = game.say("replay {index + 1}")
+    expect text.starts_with(drawing.draw(game.field.playground, model.path))
+    expect listed_wraps(text) == expected_wraps(game.notes, model.path)
+    expect text.ends_with("\n{heard}\n{model.line}\n{model.verdict}")
+    verdicts.push(model.verdict)
+    untested = untested.difference(model.through)
+  }
+
+  if game.notes_on(untested) != "" { verdicts.push("No kick tests: {game.notes_on(untested)}.") }
+  if not kicks.is_empty() { expect game.say("check") == verdicts.join("\n") }
 }
