@@ -1,7 +1,7 @@
 // Gives hints. The coach is handed only what the player has: the playground, the reports of the
 // practice kicks and the player's own notes.
 import random
-import ./deduction { Sifted, candidates, explains, needed_reports, sift }
+import ./deduction { Sifted, candidates, explains, gives_all, needed_reports, sift }
 import ./grid { Ball, Edge, Heading }
 import ./joins { Joins, Link }
 import ./playground { Playground, Report }
@@ -27,12 +27,39 @@ pub spec fn is_true(hint: Hint, playground: Playground, joins: Joins) -> Bool {
   }
 }
 
+// The hint is true of all joins that would have given these kicks' reports. The spared kick, if
+// there is one, doesn't count.
+spec fn follows_from(
+  hint: Hint,
+  playground: Playground,
+  reports: [Report],
+  kicks: [Int],
+  spared: Int?,
+) -> Bool {
+  every joins: Joins {
+    if joins.level == playground.level
+        and joins.is_complete()
+        and gives_all(joins, playground, reports, kicks, spared) {
+      is_true(hint, playground, joins)
+    }
+  }
+}
+
 pub fn hint(playground: Playground, reports: [Report], notes: Joins) -> Hint {
   require every report in reports { playground.level.has(report.kick.square) }
 
   // The hint is true however the edges are joined, so long as that fits the reports.
   claim every joins: Joins {
     if explains(joins, playground, reports) { is_true(result, playground, joins) }
+  }
+
+  // The kicks that it names were taken, and are named once each. They're enough by themselves, and
+  // none is spare.
+  claim if result is :ruled_out(_, _, kicks) | :certain(_, _, kicks) {
+    (every at in kicks { 0 <= at < reports.size })
+      and (every at in 1..kicks.size { kicks[at - 1] < kicks[at] })
+      and follows_from(result, playground, reports, kicks, none)
+      and every spared in kicks { not follows_from(result, playground, reports, kicks, spared) }
   }
 
   // The coach only says that no shot is sure to score if each one could still miss.

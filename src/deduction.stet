@@ -11,6 +11,11 @@ pub spec fn explains(joins: Joins, playground: Playground, reports: [Report]) ->
   }
 }
 
+// These joins would have given this report.
+spec fn gives(joins: Joins, playground: Playground, report: Report) -> Bool {
+  joins.level.has(report.kick.square) and playground.practice(joins, report.kick) == report
+}
+
 // Returns all the joins that the field might have, as far as the reports show.
 pub fn candidates(playground: Playground, reports: [Report]) -> List<Joins> {
   require every report in reports { playground.level.has(report.kick.square) }
@@ -26,14 +31,41 @@ pub fn candidates(playground: Playground, reports: [Report]) -> List<Joins> {
 // Joins that the reports rule out. `misfit` is the position of the oldest report that does so.
 pub data Reject { joins: Joins, misfit: Int }
 
+spec fn Reject.is_sound(self, playground: Playground, reports: [Report]) -> Bool {
+  @joins.level == playground.level
+    and @joins.is_complete()
+    and 0 <= @misfit < reports.size
+    and not gives(@joins, playground, reports[@misfit])
+    and every at in 0..@misfit { gives(@joins, playground, reports[at]) }
+}
+
 pub data Sifted { possible: List<Joins>, rejects: List<Reject> }
 
 // Sorts every way to join the edges by whether it fits the reports.
 pub fn sift(playground: Playground, reports: [Report]) -> Sifted {
   require every report in reports { playground.level.has(report.kick.square) }
 
+  claim every joins in result.possible { explains(joins, playground, reports) }
+  claim every reject in result.rejects { reject.is_sound(playground, reports) }
+  claim every joins: Joins {
+    if explains(joins, playground, reports) { result.possible.has(joins) }
+  }
+
+  claim every joins: Joins {
+    if joins.level == playground.level and joins.is_complete() {
+      result.possible.has(joins) or any reject in result.rejects { reject.joins == joins }
+    }
+  }
+
+  all = completions(Joins.empty(playground.level))
   var possible = List<Joins>(), rejects = List<Reject>()
-  for joins in completions(Joins.empty(playground.level)) {
+  for done, joins in all {
+    invariant every joins in possible { explains(joins, playground, reports) }
+    invariant every reject in rejects { reject.is_sound(playground, reports) }
+    invariant every at in 0..done {
+      possible.has(all[at]) or any reject in rejects { reject.joins == all[at] }
+    }
+
     match reports.find_where(report => playground.practice(joins, report.kick) != report) {
       some(misfit) => rejects.push(Reject { joins, misfit })
       none => possible.push(joins)
@@ -50,17 +82,58 @@ pub fn sift(playground: Playground, reports: [Report]) -> Sifted {
 // Trying each drop would sift the joins again for every report. But a report has to stay only if
 // it's the oldest misfit of a rival that fits the newer ones that stayed, so this goes straight
 // from one that stays to the next.
-pub fn needed_reports(
-  playground: Playground,
-  reports: [Report],
-  take rivals: List<Reject>,
-) -> List<Int> {
-  var needed = List<Int>(), left = rivals
+pub fn needed_reports(playground: Playground, reports: [Report], rivals: [Reject]) -> List<Int> {
+  proved require every rival in rivals { rival.is_sound(playground, reports) }
+
+  claim every at in result { 0 <= at < reports.size }
+  claim every at in 1..result.size { result[at - 1] < result[at] }
+
+  // They're enough, and each is the only one of them that rules out some rival.
+  claim every rival in rivals {
+    not gives_all(rival.joins, playground, reports, result, none)
+  }
+
+  claim every spared in result {
+    any rival in rivals { gives_all(rival.joins, playground, reports, result, spared) }
+  }
+
+  var needed = List<Int>(), left = copy rivals
   loop {
+    invariant every at in needed { 0 <= at < reports.size }
+    invariant every at in 1..needed.size { needed[at - 1] < needed[at] }
+    invariant every rival in left { rivals.has(rival) and rival.is_sound(playground, reports) }
+    invariant every rival in left {
+      every at in needed { rival.misfit < at }
+    }
+
+    invariant every rival in left { gives_all(rival.joins, playground, reports, needed, none) }
+    invariant every rival in rivals {
+      left.has(rival) or not gives_all(rival.joins, playground, reports, needed, none)
+    }
+
+    invariant every spared in needed {
+      any rival in rivals {
+        rival.misfit == spared and gives_all(rival.joins, playground, reports, needed, spared)
+      }
+    }
+
     newest = left.max_by(rival => rival.misfit)?.misfit else return needed
     needed.insert(0, newest)
     report = reports[newest]
     left.retain(rival => playground.practice(rival.joins, report.kick) == report)
+  }
+}
+
+// These joins would have given the reports at all of these positions, apart from the spared one.
+pub spec fn gives_all(
+  joins: Joins,
+  playground: Playground,
+  reports: [Report],
+  positions: [Int],
+  spared: Int?,
+) -> Bool {
+  every at in positions {
+    at == spared or (0 <= at < reports.size and gives(joins, playground, reports[at]))
   }
 }
 

@@ -62,6 +62,9 @@ pub fn Game.play(edit self, command: Command) -> Text uses nothing {
   claim if command is :join(edge, link) { @notes.is_after_joining(old @notes, edge, link) }
   claim if command is :unjoin(edge) { @notes.is_after_unjoining(old @notes, edge) }
 
+  // A replay or a check changes nothing, so it counts as neither a kick nor a hint.
+  claim if command is :replay(_) | :check { identical(self, old self) }
+
   // The hint that's printed is the one that's proved true.
   claim if command is :hint { succeeds and result == narration.hint(@hint()) }
 
@@ -75,8 +78,8 @@ pub fn Game.play(edit self, command: Command) -> Text uses nothing {
       @notes.unjoin(edge)
       narration.notes(@notes)
     }
-    :replay(number) => @replay(number)
-    :check => @check()
+    :replay(number) => show_replay(@field.playground, @reports, @notes, number)
+    :check => check(@field.playground, @reports, @notes)
     :plan(kick) => plan(@field.playground, @notes, kick)
     :shoot(kick) => @shoot(kick)
     :hint => {
@@ -108,28 +111,40 @@ fn Game.hint(self) -> Hint {
   coach.hint(@field.playground, @reports, @notes)
 }
 
-fn Game.replay(self, number: Int) -> Text {
-  if not (1 <= number <= @reports.size) { fail Mistake { advice: replay_advice } }
+fn show_replay(playground: Playground, reports: [Report], notes: Joins, number: Int) -> Text {
+  if not (1 <= number <= reports.size) { fail Mistake { advice: replay_advice } }
 
-  report = @reports[number - 1]
-  replay = Replay(@field.playground, @notes, report)
-  var lines: List<Text> = [drawing.draw(@field.playground, replay.path)]
-  lines += narration.journey(@notes, replay.path)
+  report = reports[number - 1]
+  replay = Replay(playground, notes, report)
+  var lines: List<Text> = [drawing.draw(playground, replay.path)]
+  lines += narration.journey(notes, replay.path)
   lines.push(narration.report(number, report))
   lines.push(narration.replayed(replay))
   lines.push(narration.verdict(number, replay.verdict))
   lines.join("\n")
 }
 
-fn Game.check(self) -> Text {
-  if @reports.is_empty() { return "You haven't taken a practice kick yet." }
+fn check(playground: Playground, reports: [Report], notes: Joins) -> Text {
+  if reports.is_empty() { return "You haven't taken a practice kick yet." }
 
-  replays = @reports.map(report => Replay(@field.playground, @notes, report))
+  replays = reports.map(report => Replay(playground, notes, report))
   var lines = List<Text>()
   for at, replay in replays { lines.push(narration.verdict(at + 1, replay.verdict)) }
-  untested = untested_notes(@notes, replays)
+  untested = untested_notes(notes, replays)
   if not untested.is_empty() { lines.push(narration.untested(untested)) }
   lines.join("\n")
+}
+
+// When one of a game's kicks clashes, at least one of the listed notes really is wrong.
+pub proof fn clashes_list_a_wrong_note(game: Game, report: Report) {
+  require game.reports.has(report)
+
+  claim if Replay(game.field.playground, game.notes, report) returns replay
+      and replay.verdict is :clashes(suspects) {
+    any (edge, link) in suspects {
+      game.notes.links[edge] == link and game.field.secrets().joins.links[edge] != link
+    }
+  }
 }
 
 // Draws what a shot would do if the player's notes were right.

@@ -122,8 +122,15 @@ pub fn Joins.step(self, ball: Ball) -> Ball? {
 pub fn Joins.practice_path(self, kick: Ball) -> List<Ball> {
   require @level.has(kick.square)
 
+  claim 1 <= result.size <= @level.roll + 1
+  claim every steps, ball in result { @after(kick, steps) == ball }
+  claim result.size == @level.roll + 1 or @after(kick, result.size) is none
+
   var path: List<Ball> = [kick], ball = kick
-  for _ in 0..@level.roll {
+  for steps in 0..@level.roll {
+    invariant path.size == steps + 1 and path[steps] == ball
+    invariant every at, earlier in path { @after(kick, at) == earlier }
+
     ball = @step(ball) else break
     path.push(ball)
   }
@@ -133,6 +140,15 @@ pub fn Joins.practice_path(self, kick: Ball) -> List<Ball> {
 
 // Lists the joins that a path went through, in order, each by the edge that the ball left by.
 pub fn Joins.crossings(self, path: [Ball]) -> List<(Edge, Link)> {
+  require every ball in path { @level.has(ball.square) }
+
+  claim every (edge, link) in result { @links[edge] == link }
+  claim every at in 0..path.size - 1 {
+    if @level.ahead(path[at]) is :edge(exit) {
+      any (edge, _) in result { edge == exit.edge }
+    }
+  }
+
   var crossings = List<(Edge, Link)>()
   for at in 1..path.size {
     :edge(exit) = @level.ahead(path[at - 1]) else continue
@@ -189,6 +205,15 @@ pub proof fn paths_never_merge(joins: Joins, start: Ball, earlier: Int, later: I
     step_retraces(joins, first)
     step_retraces(joins, second)
   }
+}
+
+// A ball that has met an edge that isn't joined goes no further.
+pub proof fn stays_stuck(joins: Joins, start: Ball, earlier: Int, later: Int) {
+  require 0 <= earlier <= later
+
+  claim if joins.after(start, earlier) is none { joins.after(start, later) is none }
+
+  if earlier < later { stays_stuck(joins, start, earlier, later - 1) }
 }
 
 proof fn first_step(joins: Joins, start: Ball, next: Ball, steps: Int) {

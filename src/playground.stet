@@ -1,6 +1,6 @@
 // All that the player can see, and what a kick would do there under a given set of joins.
 import ./grid { Ball, Edge, Heading, Level, Square }
-import ./joins { Joins, paths_never_merge }
+import ./joins { Joins, paths_never_merge, stays_stuck }
 
 // Each name has three letters, so that it fits in a square of the drawing.
 pub type Name =
@@ -45,6 +45,7 @@ pub fn Playground.practice(self, joins: Joins, kick: Ball) -> Report? {
   require joins.level.has(kick.square)
 
   claim if joins.is_complete() { result is not none }
+  claim (result is none) == (joins.after(kick, joins.level.roll) is none)
   claim if result is some(report) {
     report.kick == kick
       and report.passed == @passed_within(joins, kick, joins.level.roll)
@@ -56,6 +57,7 @@ pub fn Playground.practice(self, joins: Joins, kick: Ball) -> Report? {
   for steps in 0..joins.level.roll {
     invariant joins.after(kick, steps) == ball and passed == @passed_within(joins, kick, steps)
 
+    proof stays_stuck(joins, kick, steps + 1, joins.level.roll)
     ball = try joins.step(ball)
     if @child_at(ball.square) is some(child) { passed.push(child) }
   }
@@ -64,7 +66,7 @@ pub fn Playground.practice(self, joins: Joins, kick: Ball) -> Report? {
 }
 
 // The children on the squares that the ball reaches in its first steps, in order.
-spec fn Playground.passed_within(self, joins: Joins, kick: Ball, steps: Int) -> [Child] {
+pub spec fn Playground.passed_within(self, joins: Joins, kick: Ball, steps: Int) -> [Child] {
   if steps <= 0 { return [] }
   earlier = @passed_within(joins, kick, steps - 1)
   ball = joins.after(kick, steps) else return earlier
