@@ -60,8 +60,6 @@ pub fn sift(playground: Playground, reports: [Report]) -> Sifted {
   all = completions(Joins.empty(playground.level))
   var possible = List<Joins>(), rejects = List<Reject>()
   for done, joins in all {
-    invariant every joins in possible { explains(joins, playground, reports) }
-    invariant every reject in rejects { reject.is_sound(playground, reports) }
     invariant every at in 0..done {
       possible.has(all[at]) or any reject in rejects { reject.joins == all[at] }
     }

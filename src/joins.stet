@@ -129,7 +129,6 @@ pub fn Joins.practice_path(self, kick: Ball) -> List<Ball> {
   var path: List<Ball> = [kick], ball = kick
   for steps in 0..@level.roll {
     invariant path.size == steps + 1 and path[steps] == ball
-    invariant every at, earlier in path { @after(kick, at) == earlier }
 
     ball = @step(ball) else break
     path.push(ball)

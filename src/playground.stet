@@ -114,6 +114,8 @@ pub fn Playground.shoot(self, joins: Joins, kick: Ball) -> Shot {
   loop {
     invariant path.size > 0 and path[path.size - 1] == ball
     invariant every steps in 1..path.size { @is_open(path[steps].square) }
+
+    // The path so far is the real one, which is why it can't go on forever.
     invariant every steps, earlier in path { joins.after(kick, steps) == earlier }
     decreases max_balls - path.size
 

@@ -73,7 +73,6 @@ pub fn Replay.new(playground: Playground, notes: Joins, report: Report) -> Repla
     }
   } by {
     if verdict is :clashes(suspects) and are_right(suspects, joins) {
-      prove lists_all_used(suspects, notes, path[..blamed_steps + 1])
       right_notes_roll_alike(
         playground,
         notes,
@@ -131,7 +130,6 @@ proof fn right_notes_roll_alike(
 
   if steps > 0 {
     right_notes_roll_alike(playground, notes, joins, listed, kick, path, steps - 1)
-    prove joins.step(path[steps - 1]) == notes.step(path[steps - 1])
   }
 }
 
