@@ -11,7 +11,7 @@ import ./joins { Joins }
 import ./names
 import ./narration
 import ./playground { Playground, Report }
-import ./replay { Replay, untested_notes }
+import ./replay { Replay, notes_used }
 
 pub type Game {
   field: Field,
@@ -127,10 +127,16 @@ fn show_replay(playground: Playground, reports: [Report], notes: Joins, number: 
 fn check(playground: Playground, reports: [Report], notes: Joins) -> Text {
   if reports.is_empty() { return "You haven't taken a practice kick yet." }
 
-  replays = reports.map(report => Replay(playground, notes, report))
-  var lines = List<Text>()
-  for at, replay in replays { lines.push(narration.verdict(at + 1, replay.verdict)) }
-  untested = untested_notes(notes, replays)
+  var lines = List<Text>(), untested = notes.pairs()
+  for at, report in reports {
+    replay = Replay(playground, notes, report)
+    lines.push(narration.verdict(at + 1, replay.verdict))
+
+    // This goes by the whole path, including any part after a clash.
+    used = notes_used(notes, replay.path)
+    untested.retain(note => not used.has(note))
+  }
+
   if not untested.is_empty() { lines.push(narration.untested(untested)) }
   lines.join("\n")
 }

@@ -158,7 +158,7 @@ fn finish_of(notes: Joins, path: [Ball]) -> Finish {
 }
 
 // Lists the notes that a path went through, each once, in the order that notes are always listed.
-fn notes_used(notes: Joins, path: [Ball]) -> List<(Edge, Link)> {
+pub fn notes_used(notes: Joins, path: [Ball]) -> List<(Edge, Link)> {
   claim lists_all_used(result, notes, path)
 
   crossings = notes.crossings(path)
@@ -175,9 +175,4 @@ fn notes_used(notes: Joins, path: [Ball]) -> List<(Edge, Link)> {
   }
 
   used
-}
-
-// Lists the notes that no replay goes through, before or after a clash.
-pub fn untested_notes(notes: Joins, replays: [Replay]) -> List<(Edge, Link)> {
-  notes.pairs().filter(note => not replays.any(replay => notes_used(notes, replay.path).has(note)))
 }
