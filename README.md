@@ -34,6 +34,8 @@ Here is `shoot f4 sw` on small field 1. Matching numbers mark where the ball lef
              o═══2═══════════o═══1═══════════o
                    pink            gold
 
+The ending also lists the edges that each of your practice kicks really went through.
+
 ## What's proved
 The joins and the ball:
 - Every edge of a field has exactly one partner, which is another edge, and they agree on the twist. A step always leaves the ball on the playground.
@@ -43,13 +45,17 @@ The joins and the ball:
 - A shot always comes to an end, and its path is the ball's real one. It's a goal just when it reaches the goal, and it goes through no defender on the way. A miss has the reason that's given: a defender on its last square, or a full lap.
 
 What you're told:
-- Take two games that look the same to you, whatever their joins. Every command that leaves them running prints the same text in both, even a hint or a refusal, and they still look the same afterward. The only exception is a practice kick whose reports differ.
+- Take two games that look the same to you, whatever their joins. Every command that leaves them running prints the same text in both, even a replay, a check, a hint or a refusal, and they still look the same afterward. The only exception is a practice kick whose reports differ.
 - The game keeps the reports of just the kicks that you asked for, and answers a kick with its report.
 - When the coach rules out a note, gives a join or promises a goal, that's true of the real field. When the coach says that no shot is sure to score, each one misses under some joins that fit your kicks.
+- The kicks that the coach names are enough by themselves to rule out that note or to make that join certain. Without any one of them, the others aren't.
+- A replay's ball goes by your notes. The kick fits just when your notes would have given its report. It's open just when it reaches an edge with no note, and its children so far begin the ones that you heard.
+- When a kick clashes, the notes that are listed are yours, and at least one of them really is wrong.
 
 Your moves:
 - Only `quit` or a shot from a spot ends the game. A shot from elsewhere changes nothing.
 - Only `join` and `unjoin` change your notes. Noting a join drops the earlier notes on its two edges, and `unjoin` drops the note on its edge. The rest are kept.
+- `replay` and `check` change nothing, so they count as neither a kick nor a hint. A replay is refused just when its number isn't that of a kick that you've taken.
 - A command that's accepted names only squares and edges of this playground.
 
 Every field that's dealt:
@@ -63,9 +69,11 @@ These proofs take the ball's single steps as given, and don't say that the words
 ## What's only tested
 - That a step lands where it should: on the next square, back off a post, or through a plain or mirrored join. Every step under every possible join is compared with a separate model.
 - That `shoot` rolls your shot through the field's joins, that `plan` goes by your notes, and how far a practice kick rolls.
+- That `replay` and `check` print the verdict of the right kick, which notes a clash lists, which notes no kick tests, and where a replay is said to end. These are compared with a model, on generated kicks and notes.
+- That the coach picks its kicks by dropping spare ones from the newest back, which is compared with a model that does just that. A script gives a hint after 200 kicks on a large field 30 seconds, and its speed is otherwise only measured by hand.
 - That dealing comes to an end, and that a number keeps dealing the same field. On each level, fields 0 to 599 and six larger ones are pinned.
 - That only one or two shots score, and none is sure to score before you've practiced.
 - That the coach's suggested kicks are useful, so that following the coach always leads to a goal.
 - The drawing. Every edge's label is read off the map on each level, and every kick's path on six fields is compared with a model.
-- The wording. In generated games, each report, wrap and verdict is checked against the joins that the ending prints. Hints and the other messages are checked by examples.
+- The wording. In generated games, each report, wrap and shot's verdict, and the edges that each practice kick went through, are checked against the joins that the ending prints. Hints and the other messages are checked by examples.
 - That a line is read as the command that you meant, that the opening screen shows only the help and the map, and the exit codes.
