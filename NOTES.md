@@ -1,7 +1,7 @@
 # Notes
 
 ## Open questions about the spec
-None.
+1. Should `follow` be allowed to give away a direction? The ticket "Follow the ball" has it print the direction that the earlier kick was rolling in when it stopped, but rule 4 says that a kick tells only the children and the stop. Usually the player can work that direction out, and nothing is given away. For about 1 first kick in 25 they can't: on small field 1, `kick a2 e` passes nobody and stops at b3, rolling north under some joins and east under others. The ticket doesn't name rule 4, so the rule is kept, and `follow` is refused in just those cases. To always follow, rules 4 and 5 would have to count that direction as heard, and the coach and replays would have to use it.
 
 ## Rules that must always hold
 1. Every edge has exactly one partner, which isn't itself, and both agree on the twist. So the ball never goes out.
@@ -13,10 +13,14 @@ None.
 7. A replay or a check uses only my notes and what I've heard.
 8. When a kick clashes, at least one of the listed notes really is wrong.
 9. The kicks that the coach names are enough by themselves to show what the coach says, and none is spare.
+10. A kick that I take by `follow` starts where the earlier one stopped, and its report is the one that I'd get by typing that kick myself.
+11. Following a kick leaves my earlier kicks and my notes as they were.
 
 ## Other rules
 - A practice kick names a child each time the ball gets to their square, including the last square and a bounce off a post, but not for standing where the kick starts. It rolls past defenders, and the goal isn't mentioned.
 - Practice kicks are unlimited.
+- `follow N` takes a new practice kick from where kick N stopped, in the direction that the ball was then rolling. After an edge or a post, that's the direction it came away in. N may be any kick that's been taken, and the notes play no part. From then on, the new kick is treated as if it had been typed in full.
+- `follow N` is refused, at no cost, while the kicks so far leave more than one direction possible. Like the coach, it goes by all of the kicks and nothing else, so a later kick can settle it.
 - A post stands where two edges meet, and a ball that hits it bounces straight back.
 - The goal alone wins. The player's notes are only marked right or wrong at the end.
 - Only defenders stop a shot. One that meets neither a defender nor the goal misses when it's back at its start, on the same heading.
@@ -25,7 +29,7 @@ None.
 - Noting a join drops any earlier notes on its two edges.
 - A replay rolls a practice kick by the notes, past defenders and the goal, for a practice kick's distance or until an edge with no note. It *fits* if it rolls the whole distance, with the children and the stop that were heard. It's *open* if it reaches an edge with no note, and its children so far begin the list that was heard. Otherwise it *clashes*.
 - A clash lists the notes that the ball went through before it first reached a child out of turn, or all that it went through if it reached none. A child after the last one that was heard is out of turn. Lists of notes give each once, in the order of "Your joins".
-- `replay` takes one number, in digits, of a kick that's been taken. So `replay 01` is kick 1, and `replay +1` is refused.
+- `replay` and `follow` each take one number, in digits, of a kick that's been taken. So `replay 01` is kick 1, and `replay +1` is refused.
 - `check` gives every kick's verdict, and then any notes that no replay goes through, even after its clash. Before any kick it only says that there's none. Neither it nor `replay` changes anything, or counts as a kick or a hint.
 - The coach goes by the kicks alone, and not by the promise that every field has a scoring shot.
 - The coach names the kicks behind a ruled-out note or a certain join. They're picked by going from the newest to the oldest, and dropping each one if those still left show the same thing without it. That mustn't make a hint noticeably slower, even after 200 kicks on a large field.
