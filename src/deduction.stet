@@ -1,6 +1,6 @@
 // Works out what the practice kicks have shown, by trying every way to join the edges. There are at
 // most 30,240. Nothing here can see a field's real joins.
-import ./grid { Edge, max_edges }
+import ./grid { Ball, Edge, max_edges }
 import ./joins { Joins, Link }
 import ./playground { Playground, Report }
 
@@ -26,6 +26,26 @@ pub fn candidates(playground: Playground, reports: [Report]) -> List<Joins> {
   }
 
   sift(playground, reports).possible
+}
+
+// Returns the ball as this report's kick left it, or none if the reports don't show which way it
+// was rolling. A report only gives the square.
+pub fn known_end(playground: Playground, reports: [Report], report: Report) -> Ball? {
+  require every other in reports { playground.level.has(other.kick.square) }
+
+  // One report is usually enough. That saves trying every set of joins on all the others.
+  var possible = candidates(playground, [report])
+  if shared_end(possible, report.kick) is some(end) { return end }
+
+  possible.retain(joins => reports.all(other => playground.practice(joins, other.kick) == other))
+  shared_end(possible, report.kick)
+}
+
+// Returns none unless the kick ends alike under all of these joins.
+fn shared_end(possible: [Joins], kick: Ball) -> Ball? {
+  example = possible.first() else panic("the real joins always fit the reports")
+  end = example.practice_end(kick)
+  if possible.all(joins => joins.practice_end(kick) == end) { end } else { none }
 }
 
 // Joins that the reports rule out. `misfit` is the position of the oldest report that does so.

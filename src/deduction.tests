@@ -35,3 +35,27 @@ test "where straight kicks stop is enough to tell all joins apart" {
 
   expect alike.size == 0
 }
+
+fn heard(kick: Ball) -> Report {
+  yard().practice(klein_bottle(), kick) else panic("the joins are complete")
+}
+
+test "a kick's end has the direction that the ball came away in, after an edge or a post" {
+  (kick, end) = each(
+    (ball(5, 1, :e), ball(6, 2, :e)),
+    (ball(1, 0, :n), ball(1, 3, :n)),
+    (ball(0, 0, :nw), ball(0, 0, :se)),
+  )
+  expect known_end(yard(), [heard(kick)], heard(kick)) == end
+}
+
+// The ball gets to b3 either from the left or from below.
+test "a kick's end isn't known while its direction is in doubt, but another kick can settle it" {
+  report = heard(ball(0, 1, :e))
+  unhelpful = heard(ball(5, 0, :n))
+  helpful = heard(ball(5, 1, :e))
+  expect known_end(yard(), [report], report) is none
+  expect known_end(yard(), [report, unhelpful], report) is none
+  expect known_end(yard(), [report, unhelpful, helpful], report) == ball(1, 2, :e)
+  expect known_end(yard(), [helpful, report], report) == ball(1, 2, :e)
+}

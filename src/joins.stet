@@ -137,6 +137,13 @@ pub fn Joins.practice_path(self, kick: Ball) -> List<Ball> {
   path
 }
 
+// Returns the ball after the last step of a practice kick.
+pub fn Joins.practice_end(self, kick: Ball) -> Ball {
+  require @is_complete(), @level.has(kick.square)
+
+  @practice_path(kick)[@level.roll]
+}
+
 // Lists the joins that a path went through, in order, each by the edge that the ball left by.
 pub fn Joins.crossings(self, path: [Ball]) -> List<(Edge, Link)> {
   require every ball in path { @level.has(ball.square) }
