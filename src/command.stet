@@ -5,9 +5,10 @@ import ./names
 
 pub type Command =
   | kick(Ball)
+  | follow(number: Int)  // a practice kick, counting from 1
   | join(Edge, Link)
   | unjoin(Edge)
-  | replay(number: Int)  // a practice kick, counting from 1
+  | replay(number: Int)  // the same
   | check
   | plan(Ball)
   | shoot(Ball)
@@ -19,6 +20,7 @@ pub type Command =
 // A line that can't be played. It costs the player nothing.
 pub data Mistake { advice: Text }
 
+pub const follow_advice = "Give the number of a kick that you've taken, as in: follow 1"
 pub const replay_advice = "Give the number of a kick that you've taken, as in: replay 1"
 
 // Every square and edge that the command names is on this level's playground.
@@ -28,7 +30,7 @@ pub spec fn Command.fits(self, level: Level) -> Bool {
     :join(edge, link) =>
       edge != link.partner and edge < level.edge_count() and link.partner < level.edge_count()
     :unjoin(edge) => edge < level.edge_count()
-    :replay(_) | :check | :hint | :map | :help | :quit => true
+    :follow(_) | :replay(_) | :check | :hint | :map | :help | :quit => true
   }
 }
 
@@ -38,6 +40,7 @@ pub fn parse(level: Level, line: Str) -> Command {
   lower = line.lower_ascii()
   match lower.words().list() {
     ["kick", square, heading] => :kick(parse_kick(level, square, heading))
+    ["follow", digits] if digits.parse_digits(10) is some(number) => :follow(number)
     ["join", first, second] => parse_join(level, first, second, "plain")
     ["join", first, second, twist] => parse_join(level, first, second, twist)
     ["unjoin", edge] => :unjoin(parse_edge(level, edge))
@@ -52,6 +55,7 @@ pub fn parse(level: Level, line: Str) -> Command {
     [verb, ..] if verb is "kick" | "plan" | "shoot" => {
       fail Mistake { advice: "Give a square and a direction, as in: {verb} c3 ne" }
     }
+    ["follow", ..] => fail Mistake { advice: follow_advice }
     ["join", ..] => fail Mistake { advice: "Give two edges, as in: join red blue mirrored" }
     ["unjoin", ..] => fail Mistake { advice: "Give one edge, as in: unjoin red" }
     ["replay", ..] => fail Mistake { advice: replay_advice }

@@ -3,6 +3,7 @@ import ./grid { ball }
 expect parse(:small, "  KICK\tC3 Ne ") == :kick(ball(2, 2, :ne))
 expect parse(:large, "shoot l8 w") == :shoot(ball(11, 7, :w))
 expect parse(:small, "Replay 012") == :replay(12)
+expect parse(:small, "Follow 012") == :follow(12)
 
 expect parse(:small, "shoot c3") fails Mistake {
   advice: "Give a square and a direction, as in: shoot c3 ne",

@@ -2,7 +2,8 @@
 part secrecy
 
 import ./coach { Hint }
-import ./command { Command, Mistake, replay_advice }
+import ./command { Command, Mistake, follow_advice, replay_advice }
+import ./deduction
 import ./drawing
 import ./field { Field }
 import ./finale
@@ -35,15 +36,18 @@ pub fn Game.new(take field: Field) -> Game {
 // Returns the text to print. It uses no port, so that text is all that a command can tell the
 // player.
 pub fn Game.play(edit self, command: Command) -> Text uses nothing {
+  spec asked = old @kick_asked(command)
+
   // The joins stay fixed, and they're only taken out when the game ends.
   claim identical(@field, old @field)
   claim if not @is_over { Field.secrets never called }
 
-  // Only giving up or a shot from a spot ends the game. Only a shot from elsewhere or a replay of a
-  // kick that wasn't taken is refused, and that costs nothing.
+  // Only giving up or a shot from a spot ends the game. Only a shot from elsewhere, a replay of a
+  // kick that wasn't taken or a `follow` with no kick to take is refused, and that costs nothing.
   claim @is_over == (old @is_over or ends_the_game(@field.playground, command))
   claim fails == match command {
     :shoot(kick) => not @field.playground.spots.has(kick.square)
+    :follow(_) => asked is none
     :replay(number) => number < 1 or number > old @reports.size
     else => false
   }
@@ -52,8 +56,8 @@ pub fn Game.play(edit self, command: Command) -> Text uses nothing {
 
   // The reports are those of the kicks that the player asked for, and no others.
   claim @reports
-    == if command is :kick(kick) { old @reports + [@field.practice(kick)] } else { old @reports }
-  claim if command is :kick(kick) {
+    == if asked is some(kick) { old @reports + [@field.practice(kick)] } else { old @reports }
+  claim if asked is some(kick) {
     succeeds and result == narration.report(@reports.size, @field.practice(kick))
   }
 
@@ -70,6 +74,7 @@ pub fn Game.play(edit self, command: Command) -> Text uses nothing {
 
   match command {
     :kick(kick) => @practice(kick)
+    :follow(number) => @practice(onward_kick(@field.playground, @reports, number))
     :join(edge, link) => {
       @notes.join(edge, link)
       narration.notes(@notes)
@@ -99,10 +104,30 @@ spec fn ends_the_game(playground: Playground, command: Command) -> Bool {
   command is :quit or (command is :shoot(kick) and playground.spots.has(kick.square))
 }
 
+// The practice kick that a command asks for, if there is one.
+spec fn Game.kick_asked(self, command: Command) -> Ball? {
+  match command {
+    :kick(kick) => kick
+    :follow(number) if 1 <= number <= @reports.size =>
+      deduction.known_end(@field.playground, @reports, @reports[number - 1])
+    else => none
+  }
+}
+
 fn Game.practice(edit self, kick: Ball) -> Text {
   report = @field.practice(kick)
   @reports.push(report)
   narration.report(@reports.size, report)
+}
+
+// The new kick's report will print its direction. Taking that from the real joins could tell the
+// player more than they've heard, so it has to follow from the reports.
+fn onward_kick(playground: Playground, reports: [Report], number: Int) -> Ball {
+  if not (1 <= number <= reports.size) { fail Mistake { advice: follow_advice } }
+
+  report = reports[number - 1]
+  deduction.known_end(playground, reports, report)
+    else fail Mistake { advice: narration.unknown_direction(number, report) }
 }
 
 fn Game.hint(self) -> Hint {

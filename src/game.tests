@@ -1,4 +1,4 @@
-import ./grid { Edge, Heading, Level, ball }
+import ./grid { Edge, Heading, Level, Square, ball }
 import ./joins { Link, Twist }
 import ./samples { klein_bottle, yard }
 
@@ -25,6 +25,50 @@ test "a practice kick tells only the children and the stop, and the map remember
     "Kick 1, f2 e: passes Ben, KIM, and stops at g3.",
     "Kick 2, a1 e: passes nobody, and stops at b4.",
   ]
+}
+
+test "following a kick is the same as typing the next one, whatever was noted" {
+  var game = sample_game()
+  _ = game.say("kick f2 e")
+  _ = game.say(each("map", "join green teal mirrored", "join green red"))
+  var typist = copy game
+  expect game.say("follow 1") == "Kick 2, g3 e: passes Ann, TOM, Ben, and stops at h2."
+  _ = typist.say("kick g3 e")
+  for (number, kick) in [(2, "h2 e"), (1, "g3 e")] {
+    expect game.say("follow {number}") == typist.say("kick {kick}")
+  }
+
+  expect game == typist
+}
+
+test "only a kick that was taken can be followed" {
+  var game = sample_game()
+  _ = game.say("kick f2 e")
+  before = copy game
+  rest = each("", "0", "2", "-1", "+1", "one", "1 1", "9223372036854775807", "99999999999999999999")
+  expect game.say("follow {rest}") == "Give the number of a kick that you've taken, as in: follow 1"
+  expect game == before
+}
+
+test "following never gives away a direction that the kicks haven't shown" {
+  // With these joins, the ball gets to b3 from below, and not from the left.
+  var joins = klein_bottle()
+  joins.join(2, Link { partner: 4, twist: :plain })
+  joins.join(0, Link { partner: 5, twist: :plain })
+  playground = Playground { ..yard(), goal: Square { column: 1, row: 2 } }
+  (secret, kick) = each((klein_bottle(), "b3 e"), (joins, "b3 n"))
+  var game = Game.new(Field.of(playground, secret, ball(1, 3, :n)) else panic("that shot scores"))
+  expect game.say("kick a2 e") == "Kick 1, a2 e: passes Ann, TOM, Ben, and stops at b3."
+
+  // Even the right notes don't settle it, but another kick does.
+  for (edge, link) in secret.pairs() { _ = game.play(:join(edge, link)) }
+  before = copy game
+  expect game.say("follow 1")
+    == "Your kicks don't show yet which way kick 1 was rolling when it stopped at b3."
+  expect game == before
+
+  _ = game.say("kick f2 e")
+  expect game.say("follow 1").starts_with("Kick 3, {kick}: ")
 }
 
 test "a goal ends the game with the path and the joins" {
@@ -249,6 +293,7 @@ test "the help gives every command, and explains the marks in a drawing" {
       kick c3 ne      Practice from any square: n, ne, e, se, s, sw, w or nw. The
                       ball rolls 9 squares, and nobody stops it. You hear who it
                       passes and where it stops.
+      follow 2        Kick the ball on from where practice kick 2 stopped.
       join red blue   Note a join that you believe in. Add "mirrored" for a twist.
       unjoin red      Take one back.
       replay 2        Roll practice kick 2 again, going by your own joins.
@@ -283,6 +328,7 @@ test "two fields whose joins differ answer alike, until a kick tells them apart"
   for row in [1, 2, 3, 4, 1, 2, 3, 4, 1, 2] {
     for line in [
       "kick c{row} e",
+      "follow 1",
       "hint",
       "join red pink",
       "plan b4 n",

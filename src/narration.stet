@@ -18,6 +18,7 @@ pub fn help(level: Level) -> Text {
       kick c3 ne      Practice from any square: n, ne, e, se, s, sw, w or nw. The
                       ball rolls {level.roll} squares, and nobody stops it. You hear who it
                       passes and where it stops.
+      follow 2        Kick the ball on from where practice kick 2 stopped.
       join red blue   Note a join that you believe in. Add "mirrored" for a twist.
       unjoin red      Take one back.
       replay 2        Roll practice kick 2 again, going by your own joins.
@@ -42,6 +43,11 @@ fn child_list(children: [Child]) -> Text {
 pub fn report(number: Int, report: Report) -> Text {
   heard = child_list(report.passed)
   "Kick {number}, {names.kick(report.kick)}: passes {heard}, and stops at {names.square(report.stop)}."
+}
+
+pub fn unknown_direction(number: Int, report: Report) -> Text {
+  stop = names.square(report.stop)
+  "Your kicks don't show yet which way kick {number} was rolling when it stopped at {stop}."
 }
 
 pub fn join(edge: Edge, link: Link) -> Text {

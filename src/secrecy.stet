@@ -25,7 +25,7 @@ pub proof fn hints_ignore_the_secrets(a: Game, b: Game) {
 pub fn answers_ignore_the_secrets(edit a: Game, edit b: Game, command: Command) -> ProofOnly<Bool>
     fails nothing {
   proved require look_alike(a, b), not ends_the_game(a.field.playground, command)
-  proved require if command is :kick(kick) {
+  proved require if a.kick_asked(command) is some(kick) {
     a.field.playground.level.has(kick.square) and a.field.practice(kick) == b.field.practice(kick)
   }
 
