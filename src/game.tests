@@ -610,3 +610,70 @@ test "replays and checks agree with a model, whatever was noted" (
   if game.notes_on(untested) != "" { verdicts.push("No kick tests: {game.notes_on(untested)}.") }
   if not kicks.is_empty() { expect game.say("check") == verdicts.join("\n") }
 }
+
+// A model of where a practice kick leaves the ball, which takes one step at a time.
+fn expected_end(joins: Joins, kick: Ball) -> Ball {
+  var ball = kick
+  for _ in 0..expected_roll(joins.level) {
+    ball = joins.step(ball) else panic("the joins are complete")
+  }
+
+  ball
+}
+
+// Follows a kick, and expects what typing the next one would do. But if some joins that fit the
+// reports would have left the ball rolling another way, it expects a refusal, and returns false.
+fn Game.follows_like_model(edit self, number: Int) -> Bool {
+  kick = @reports[number - 1].kick
+  end = expected_end(@field.secrets().joins, kick)
+  is_shown =
+    deduction.candidates(@field.playground, @reports).all(joins => expected_end(joins, kick) == end)
+
+  var typist = copy self
+  expected = if is_shown {
+    typist.say("kick {names.kick(end)}")
+  } else {
+    stop = names.square(end.square)
+    "Your kicks don't show yet which way kick {number} was rolling when it stopped at {stop}."
+  }
+
+  expect @say("follow {number}") == expected and self == typist
+  is_shown
+}
+
+test "every first kick on a small field is followed, but for the few that leave a doubt" {
+  fresh = Game.new(Field.deal(:small, 1))
+  var refused = 0
+  for square in Level.small.squares() {
+    for heading in Heading.all {
+      var game = copy fresh
+      _ = game.play(:kick(Ball { square, heading }))
+      if not game.follows_like_model(1) { refused += 1 }
+    }
+  }
+
+  expect refused == 13
+}
+
+type Move = kick(u8, Heading) | follow(u8) | join(u8, u8)
+type Moves = List<Move> where it.size <= 6
+
+test "following agrees with a model, whatever came before" (
+  level: Level,
+  number: u64,
+  moves: Moves,
+) {
+  set_time_limit(120s)
+  var game = Game.new(Field.deal(level, number))
+  squares = level.squares()
+  for move in moves {
+    match move {
+      :kick(at, heading) =>
+        _ = game.play(:kick(Ball { square: squares[at % squares.size], heading }))
+      :follow(at) if not game.reports.is_empty() =>
+        _ = game.follows_like_model(Int(at) % game.reports.size + 1)
+      :follow(_) => expect game.say("follow 1") == follow_advice
+      :join(first, second) => _ = game.say("join {names.edge(first % 6)} {names.edge(second % 6)}")
+    }
+  }
+}

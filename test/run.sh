@@ -47,6 +47,16 @@ grep -q '^  Kick 2000, a2 e: gold to ' out
 } | timeout 30 "$PROGRAM" --level large --field 1 > out
 grep -q '^Coach: Kick 199 rules out red and blue, plain' out
 
+# Following stays quick after many such kicks, even when it takes a later kick to show the direction.
+{
+  yes 'kick a1 se' | head -n 2000
+  printf 'kick a1 w\nfollow 2001\nkick l1 n\nfollow 2001\n'
+  seq -f 'follow %g' 2003 2102
+  printf 'follow 1\n'
+} | timeout 30 "$PROGRAM" --level large --field 3 > out
+[ "$(grep -c "^Your kicks don't show yet which way kick 2001 " out)" = 1 ]
+grep -q '^Kick 2104, ' out
+
 # Input that can't be read, here a folder, exits with 2 and reveals nothing.
 code=0
 "$PROGRAM" --level small --field 1 < . > out 2> err || code=$?
