@@ -32,17 +32,51 @@ pub fn candidates(playground: Playground, reports: [Report]) -> List<Joins> {
 // was rolling. A report only gives the square.
 pub fn known_end(playground: Playground, reports: [Report], report: Report) -> Ball? {
   require every other in reports { playground.level.has(other.kick.square) }
+  proved require reports.has(report)
+
+  // That's how the kick ends however the edges are joined, so long as that fits the reports.
+  claim if result is some(end) {
+    every joins: Joins {
+      if explains(joins, playground, reports) { joins.after(report.kick, joins.level.roll) == end }
+    }
+  }
+
+  // It's only unknown if two sets of joins fit the reports, and end the kick on different headings.
+  claim if result is none { is_in_doubt(playground, reports, report.kick) }
 
   // One report is usually enough. That saves trying every set of joins on all the others.
   var possible = candidates(playground, [report])
   if shared_end(possible, report.kick) is some(end) { return end }
 
   possible.retain(joins => reports.all(other => playground.practice(joins, other.kick) == other))
+  prove every joins in possible { explains(joins, playground, reports) }
+  prove every joins in possible {
+    joins.after(report.kick, joins.level.roll)?.square == report.stop
+  }
+
   shared_end(possible, report.kick)
+}
+
+pub spec fn is_in_doubt(playground: Playground, reports: [Report], kick: Ball) -> Bool {
+  any one: Joins {
+    explains(one, playground, reports) and any other: Joins {
+      explains(other, playground, reports)
+        and one.after(kick, one.level.roll)?.heading != other.after(kick, other.level.roll)?.heading
+    }
+  }
 }
 
 // Returns none unless the kick ends alike under all of these joins.
 fn shared_end(possible: [Joins], kick: Ball) -> Ball? {
+  claim possible.size > 0
+  claim if result is some(end) {
+    every joins in possible { joins.after(kick, joins.level.roll) == end }
+  } else {
+    any joins in possible {
+      joins.after(kick, joins.level.roll) != possible[0].after(kick, possible[0].level.roll)
+    }
+  }
+
   example = possible.first() else panic("the real joins always fit the reports")
   end = example.practice_end(kick)
   if possible.all(joins => joins.practice_end(kick) == end) { end } else { none }

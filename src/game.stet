@@ -61,6 +61,18 @@ pub fn Game.play(edit self, command: Command) -> Text uses nothing {
     succeeds and result == narration.report(@reports.size, @field.practice(kick))
   }
 
+  // A followed kick starts where the earlier one was heard to stop, on the ball's real heading. One
+  // that was taken is only refused while the reports leave that heading in doubt.
+  claim if command is :follow(number) and 1 <= number <= old @reports.size {
+    earlier = (old @reports)[number - 1]
+    if asked is some(kick) {
+      kick.square == earlier.stop
+        and @field.secrets().joins.after(earlier.kick, @field.playground.level.roll) == kick
+    } else {
+      deduction.is_in_doubt(@field.playground, old @reports, earlier.kick)
+    }
+  }
+
   // The player's notes only change when they say so.
   claim if command is not :join(_, _) | :unjoin(_) { @notes == old @notes }
   claim if command is :join(edge, link) { @notes.is_after_joining(old @notes, edge, link) }
@@ -128,6 +140,18 @@ fn onward_kick(playground: Playground, reports: [Report], number: Int) -> Ball {
   report = reports[number - 1]
   deduction.known_end(playground, reports, report)
     else fail Mistake { advice: narration.unknown_direction(number, report) }
+}
+
+// Following a kick prints and does just what typing the new kick would. Nothing calls this.
+pub fn following_is_typing(edit a: Game, edit b: Game, number: Int, kick: Ball) -> ProofOnly<Bool>
+    fails nothing {
+  proved require identical(a, b), a.kick_asked(:follow(number)) == kick
+
+  claim result
+
+  followed = a.answer(:follow(number))
+  typed = b.answer(:kick(kick))
+  proof_only(followed == typed and identical(a, b))
 }
 
 fn Game.hint(self) -> Hint {

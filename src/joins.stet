@@ -141,6 +141,8 @@ pub fn Joins.practice_path(self, kick: Ball) -> List<Ball> {
 pub fn Joins.practice_end(self, kick: Ball) -> Ball {
   require @is_complete(), @level.has(kick.square)
 
+  claim @after(kick, @level.roll) == result
+
   @practice_path(kick)[@level.roll]
 }
 
