@@ -11,6 +11,7 @@ It reads and prints whole lines, and needs a UTF-8 terminal that's 80 columns wi
 | Command | What it does |
 |-|-|
 | `kick c3 ne` | Takes a practice kick from any square, in one of eight directions. It rolls 9, 17 or 21 squares, by level. |
+| `follow 2` | Takes a new practice kick from where kick 2 stopped, the way that the ball was rolling. If your kicks don't show yet which way that was, it says so and takes no kick. |
 | `join red blue`, `join red blue mirrored`, `unjoin red` | Keeps your notes on the joins. |
 | `replay 2` | Rolls practice kick 2 again by your notes, and says whether it fits them, is open at an edge with no note, or clashes. |
 | `check` | Gives that verdict for every kick, and lists any notes that no kick tests. |
@@ -45,7 +46,7 @@ The joins and the ball:
 - A shot always comes to an end, and its path is the ball's real one. It's a goal just when it reaches the goal, and it goes through no defender on the way. A miss has the reason that's given: a defender on its last square, or a full lap.
 
 What you're told:
-- Take two games that look the same to you, whatever their joins. Every command that leaves them running prints the same text in both, even a replay, a check, a hint or a refusal, and they still look the same afterward. The only exception is a practice kick whose reports differ.
+- Take two games that look the same to you, whatever their joins. Every command that leaves them running prints the same text in both, even a replay, a check, a hint or a refusal, and they still look the same afterward. The only exception is a practice kick, typed or followed, whose children or stop differ. So `follow` never gives away a direction that your kicks haven't shown.
 - The game keeps the reports of just the kicks that you asked for, and answers a kick with its report.
 - When the coach rules out a note, gives a join or promises a goal, that's true of the real field. When the coach says that no shot is sure to score, each one misses under some joins that fit your kicks.
 - The kicks that the coach names are enough by themselves to rule out that note or to make that join certain. Without any one of them, the others aren't.
@@ -56,6 +57,8 @@ Your moves:
 - Only `quit` or a shot from a spot ends the game. A shot from elsewhere changes nothing.
 - Only `join` and `unjoin` change your notes. Noting a join drops the earlier notes on its two edges, and `unjoin` drops the note on its edge. The rest are kept.
 - `replay` and `check` change nothing, so they count as neither a kick nor a hint. A replay is refused just when its number isn't that of a kick that you've taken.
+- A kick that you take by `follow` starts where the earlier one stopped, in the direction that the ball really had. It prints and does just what typing that kick would, and leaves your earlier kicks and your notes as they were.
+- `follow` is refused just when its number isn't that of a kick that you've taken, or when two sets of joins fit your kicks and leave that ball rolling different ways. A refusal changes nothing.
 - A command that's accepted names only squares and edges of this playground.
 
 Every field that's dealt:
@@ -71,6 +74,7 @@ These proofs take the ball's single steps as given, and don't say that the words
 - That `shoot` rolls your shot through the field's joins, that `plan` goes by your notes, and how far a practice kick rolls.
 - That `replay` and `check` print the verdict of the right kick, which notes a clash lists, which notes no kick tests, and where a replay is said to end. These are compared with a model, on generated kicks and notes.
 - That the coach picks its kicks by dropping spare ones from the newest back, which is compared with a model that does just that. A script gives a hint after 200 kicks on a large field 30 seconds, and its speed is otherwise only measured by hand.
+- How quickly `follow` answers. A script gives 100 of them 30 seconds, after 2,000 kicks on a large field.
 - That dealing comes to an end, and that a number keeps dealing the same field. On each level, fields 0 to 599 and six larger ones are pinned.
 - That only one or two shots score, and none is sure to score before you've practiced.
 - That the coach's suggested kicks are useful, so that following the coach always leads to a goal.
