@@ -46,9 +46,13 @@ The joins and the ball:
 - A shot always comes to an end, and its path is the ball's real one. It's a goal just when it reaches the goal, and it goes through no defender on the way. A miss has the reason that's given: a defender on its last square, or a full lap.
 
 What you're told:
-- Take two games that look the same to you, whatever their joins. Every command that leaves them running prints the same text in both, even a replay, a check, a hint or a refusal, and they still look the same afterward. The only exception is a practice kick, typed or followed, whose children or stop differ. So `follow` never gives away a direction that your kicks haven't shown.
+- Until the game ends, only your practice kicks' children and stops tell you about the joins. Everything else, even a replay, a check, a hint or a refusal, would read the same on any field with the same map and the same reports.
+- `follow` never gives away a direction that your kicks haven't shown.
 - The game keeps the reports of just the kicks that you asked for, and answers a kick with its report.
-- When the coach rules out a note, gives a join or promises a goal, that's true of the real field. When the coach says that no shot is sure to score, each one misses under some joins that fit your kicks.
+- When the coach rules out a note, gives a join or promises a goal, that's true of the real field.
+
+Hints and replays, provided that the game gives them the right kicks and notes, which is only tested:
+- When the coach says that no shot is sure to score, each one misses under some joins that fit your kicks.
 - The kicks that the coach names are enough by themselves to rule out that note or to make that join certain. Without any one of them, the others aren't.
 - A replay's ball goes by your notes. The kick fits just when your notes would have given its report. It's open just when it reaches an edge with no note, and its children so far begin the ones that you heard.
 - When a kick clashes, the notes that are listed are yours, and at least one of them really is wrong.
@@ -64,7 +68,7 @@ Your moves:
 Every field that's dealt:
 - No shot scores through fewer than 2, 3 or 4 edges, by level. The field's answer goes through the fewest edges of any scoring shot, and through a mirrored join. A shot that ties with it needn't be mirrored (see NOTES.md).
 
-These proofs take the ball's single steps as given, and don't say that the words or pictures are right. Nor do they cover the opening screen, the ending (with its verdict on your shot), how long an answer takes, or a command that panics.
+None of these proofs says that each step of the ball lands on the right square, or that the words and pictures are right. Nor do they cover the opening screen, the ending (with its verdict on your shot), how long an answer takes, or a command that crashes.
 
 ## What's checked as it runs
 - Every field has a scoring shot from one of its spots. That's checked each time a field is dealt, and it's proved that no field can be made without the check.
@@ -72,7 +76,8 @@ These proofs take the ball's single steps as given, and don't say that the words
 ## What's only tested
 - That a step lands where it should: on the next square, back off a post, or through a plain or mirrored join. Every step under every possible join is compared with a separate model.
 - That `shoot` rolls your shot through the field's joins, that `plan` goes by your notes, and how far a practice kick rolls.
-- That `replay` and `check` print the verdict of the right kick, which notes a clash lists, which notes no kick tests, and where a replay is said to end. These are compared with a model, on generated kicks and notes.
+- That `hint` goes by your notes and all of your kicks.
+- That `replay` and `check` use your notes and the right kick, which notes a clash lists, which notes no kick tests, and where a replay is said to end. These are compared with a model, on generated kicks and notes.
 - That the coach picks its kicks by dropping spare ones from the newest back, which is compared with a model that does just that. A script gives a hint after 200 kicks on a large field 30 seconds, and its speed is otherwise only measured by hand.
 - How quickly `follow` answers. A script gives 100 of them 30 seconds, after 2,000 kicks on a large field.
 - That dealing comes to an end, and that a number keeps dealing the same field. On each level, fields 0 to 599 and six larger ones are pinned.
