@@ -725,3 +725,252 @@ test "a kick can't be followed until its direction is shown, and asking is free"
     expect text.contains("You used 3 practice kicks and 0 hints.")
   })
 }
+
+test "the coach warns of a plan that reaches an edge with no note, until it's noted"
+    with scenarios {
+  with_program(() => {
+    moves = """
+      kick f1 n; join red teal mirrored; join blue green plain; hint; plan e2 se; join gold pink
+      hint; shoot e2 se
+      """
+    expect session("--level small --field 13", moves) == """
+      Kick 1, f1 n: passes KIM, Ned, and stops at b1.
+      Your joins: red and teal, mirrored.
+      Your joins: red and teal, mirrored; blue and green, plain.
+      Coach: You've heard enough to be sure of a goal. Try: shoot e2 se
+      A plan won't show that goal, but it scores with any joins that fit your kicks.
+                      red            blue
+                 a   b   c   d   e   f   g   h
+               o═══════════════o═══════════════o
+            1  ║ ·  [G]  ·   ·  Hal Pip  ·   · ║
+               ║                               ║
+            2  ║ ·  Fay BEN  ·  (↘)  ·   ·   · ║
+       teal    ║                   \\           ║  green
+            3  ║Ned  ·   ·  KIM ( )  ↘   ·   · ║
+               ║                       \\       ║
+            4  ║Leo SUE  ·  ( )  ·   ·  (↘)  · ║
+               o═══════════════o═══════════════o
+                     pink            gold
+      Going by your joins, it reaches gold, which you haven't joined yet.
+      Your joins: red and teal, mirrored; blue and green, plain; gold and pink, plain.
+      Coach: You've heard enough to be sure of a goal. Try: shoot e2 se
+                      red            blue
+                 a   b   c   d   e   f   g   h
+               o═══2═══════════o═══════════════o
+            1  ║ ·  [G]  ·   ·  Hal Pip  ·   · ║
+               ║                               ║
+            2  ║ ·  Fay BEN  ·  (↘)  ·   ·   · ║
+       teal    ║                   \\           ║  green
+            3  ║Ned  ·   ·  KIM ( )  ↘   ·   · ║
+               2                       \\       ║
+            4  ║Leo SUE  ·  ( )  ·   ·  (↘)  · ║
+               o═══1═══════════o═══════════1═══o
+                     pink            gold
+        1  out by gold from g4, in by pink at a4 nw
+        2  out by teal from a4, in by red at b1 se (mirrored)
+
+      GOAL! The ball wraps around the world 2 times, and rolls in.
+
+      The joins were:
+        red and teal, mirrored     (you had it)
+        blue and green, plain      (you had it)
+        gold and pink, plain       (you had it)
+
+      Your practice kicks went through:
+        Kick 1, f1 n: blue to green, teal to red
+
+      You used 1 practice kick and 2 hints. The coach needs 1 kick here.
+      """
+  })
+}
+
+test "the coach warns of a plan that meets a defender, and the shot scores" with scenarios {
+  with_program(() => {
+    moves = """
+      kick e1 ne; join red blue mirrored; join green teal mirrored; join gold pink; hint
+      plan f1 nw; check; shoot f1 nw
+      """
+    expect session("--level small --field 6", moves) == """
+      Kick 1, e1 ne: passes nobody, and stops at c4.
+      Your joins: red and blue, mirrored.
+      Your joins: red and blue, mirrored; green and teal, mirrored.
+      Your joins: red and blue, mirrored; green and teal, mirrored; gold and pink, plain.
+      Coach: You've heard enough to be sure of a goal. Try: shoot f1 nw
+      A plan won't show that goal, but it scores with any joins that fit your kicks.
+                      red            blue
+                 a   b   c   d   e   f   g   h
+               o═══1═══════════o═══1═══════════o
+            1  ║Uma  ·   ·  ( )  ·  (↖)  ·  ( )║
+               2                               ║
+            2  ║Ben  ·   ·  Eve Oli  ·   ·   · ║
+       teal    ║                               ║  green
+            3  ║ ·  TOM  ·   ·   ·  Kim [G] DOT║
+               ║                               2
+            4  ║ ·   ·  ( )  ·   ·   ·   ·  SUE║
+               o═══════════════o═══════════════o
+                     pink            gold
+        1  out by blue from f1, in by red at a1 sw (mirrored)
+        2  out by teal from a1, in by green at h3 nw (mirrored)
+      Going by your joins, DOT stops it at h3.
+      Kick 1 clashes. At least one of these is wrong: red and blue, mirrored; gold and pink, plain.
+                      red            blue
+                 a   b   c   d   e   f   g   h
+               o═══════════1═══o═══1═══════════o
+            1  ║Uma  ·   ·  (↘)  ·  (↖)  ·  ( )║
+               ║               \\               3
+            2  ║Ben  ·   ·  Eve Oli  ·   ·   ↙ ║
+       teal    ║                   \\       /   ║  green
+            3  ║ ·  TOM  ·   ·   ·  Kim [G] DOT║
+               3                       \\       ║
+            4  ║ ↖   ·  ( )  ·   ·   ·   ↘  SUE║
+               o═══2═══════════o═══════════2═══o
+                     pink            gold
+        1  out by blue from f1, in by red at d1 se
+        2  out by gold from g4, in by pink at a4 nw
+        3  out by teal from a4, in by green at h2 sw (mirrored)
+
+      GOAL! The ball wraps around the world 3 times, and rolls in.
+
+      The joins were:
+        red and blue, plain        (you had the wrong twist)
+        green and teal, mirrored   (you had it)
+        gold and pink, plain       (you had it)
+
+      Your practice kicks went through:
+        Kick 1, e1 ne: blue to red, teal to green, blue to red, gold to pink
+
+      You used 1 practice kick and 1 hint. The coach needs 2 kicks here.
+      """
+  })
+}
+
+test "the coach warns of a plan that goes all the way around" with scenarios {
+  with_program(() => {
+    moves = "kick e1 e; join red green; join blue gold; join pink teal; hint; plan e4 w"
+    expect session("--level small --field 41", moves) == """
+      Kick 1, e1 e: passes nobody, and stops at b4.
+      Your joins: red and green, plain.
+      Your joins: red and green, plain; blue and gold, plain.
+      Your joins: red and green, plain; blue and gold, plain; pink and teal, plain.
+      Coach: You've heard enough to be sure of a goal. Try: shoot e4 w
+      A plan won't show that goal, but it scores with any joins that fit your kicks.
+                      red            blue
+                 a   b   c   d   e   f   g   h
+               o═2═════════════o═══════════════o
+            1  ║(↑) EVE [G]  ·   ·   ·   ·   · ║
+               ║ │                             ║
+            2  ║ ↑   ·  SUE  ·  Uma Ned Tom  · ║
+       teal    ║ │                             ║  green
+            3  ║ ↑  ( )  ·   ·  GUS ( )  ·   · ║
+               ║ │                             ║
+            4  1 +───←──Max──←──(←)──←──Oli──← 2
+               o═1═════════════o═══════════════o
+                     pink            gold
+        1  out by teal from a4, in by pink at a4 n
+        2  out by red from a1, in by green at h4 w
+      Going by your joins, it comes all the way back to you.
+      """
+  })
+}
+
+test "of two sure shots, the coach names the first, though a plan shows the other" with scenarios {
+  with_program(() => {
+    moves = "kick f1 n; join red green; join blue pink mirrored; hint; plan c3 sw; plan g1 e"
+    expect session("--level small --field 92", moves) == """
+      Kick 1, f1 n: passes GUS, Ivy, Max, and stops at d2.
+      Your joins: red and green, plain.
+      Your joins: red and green, plain; blue and pink, mirrored.
+      Coach: You've heard enough to be sure of a goal. Try: shoot c3 sw
+      A plan won't show that goal, but it scores with any joins that fit your kicks.
+                      red            blue
+                 a   b   c   d   e   f   g   h
+               o═══════════2═══o═══════════1═══o
+            1  ║PIP Leo  ↙   ·   ·   ·  ( )  ↘ ║
+               ║       /                       2
+            2  ║ ·   ↙  Ivy Max  ·  ( )  ·   · ║
+       teal    ║   /                           ║  green
+            3  ║ ↙   ·  (↙)  ·   ·  Hal Fay  · ║
+               ║       /                       ║
+            4  ║ ·   ↙  GUS  ·  [G] SUE ( )  · ║
+               o═══1═══════════o═══════════════o
+                     pink            gold
+        1  out by pink from b4, in by blue at h1 se (mirrored)
+        2  out by green from h1, in by red at c1 sw
+      Going by your joins, it reaches teal, which you haven't joined yet.
+                      red            blue
+                 a   b   c   d   e   f   g   h
+               o═════════════1═o═2═════════════o
+            1  ║PIP Leo  ·   ↓   ↓   ·  (→)──→ 1
+               ║             │   │             ║
+            2  ║ ·   ·  Ivy Max  ↓  ( )  ·   · ║
+       teal    ║             │   │             ║  green
+            3  ║ ·   ·  ( )  ↓   ↓  Hal Fay  · ║
+               ║             │   │             ║
+            4  ║ ·   ·  GUS  ↓  [G] SUE ( )  · ║
+               o═════════════2═o═══════════════o
+                     pink            gold
+        1  out by green from h1, in by red at d1 s
+        2  out by pink from d4, in by blue at e1 s (mirrored)
+      Going by your joins, it rolls into the goal.
+      """
+  })
+}
+
+test "a promise is one line if its plan scores, whatever the other notes are" with scenarios {
+  with_program(() => {
+    moves = """
+      kick b1 n; join red teal mirrored; join blue green; hint; join gold pink; hint
+      join gold pink mirrored; hint
+      """
+    expect session("--level small --field 218", moves) == """
+      Kick 1, b1 n: passes Ivy, Hal, Kim, and stops at f1.
+      Your joins: red and teal, mirrored.
+      Your joins: red and teal, mirrored; blue and green, plain.
+      Coach: You've heard enough to be sure of a goal. Try: shoot f2 n
+      Your joins: red and teal, mirrored; blue and green, plain; gold and pink, plain.
+      Coach: You've heard enough to be sure of a goal. Try: shoot f2 n
+      Your joins: red and teal, mirrored; blue and green, plain; gold and pink, mirrored.
+      Coach: You've heard enough to be sure of a goal. Try: shoot f2 n
+      """
+  })
+}
+
+test "the coach warns of a plan on a large field" with scenarios {
+  with_program(() => {
+    moves = """
+      kick a1 w; join red teal plain; join blue navy plain; join green plum mirrored; kick b1 s
+      join gold lime mirrored; hint; plan c3 sw
+      """
+    expect session("--level large --field 6", moves) == """
+      Kick 1, a1 w: passes OLI, FAY, MAX, Dot, CAL, Ann, and stops at d5.
+      Your joins: red and teal, plain.
+      Your joins: red and teal, plain; blue and navy, plain.
+      Your joins: red and teal, plain; blue and navy, plain; green and plum, mirrored.
+      Kick 2, b1 s: passes LEO, Hal, Ann, and stops at g2.
+      Your joins: red and teal, plain; blue and navy, plain; green and plum, mirrored; gold and lime, mirrored.
+      Coach: You've heard enough to be sure of a goal. Try: shoot c3 sw
+      A plan won't show that goal, but it scores with any joins that fit your kicks.
+                      red            blue            green
+                 a   b   c   d   e   f   g   h   i   j   k   l
+               o═══════════════o═══════════════o═══════════════o
+            1  ║ ·  UMA  ·  CAL  ·  Ned  ·   ·   ·   ·   ·   · ║
+               ║                                               ║
+            2  ║ ·   ·  ( )  ·  ( )  ·   ·   ·   ·  Eve  ·  MAX║
+       navy    ║                                               ║  gold
+            3  ║ ·   ·  (↙) Ann  ·  Hal  ·   ·   ·   ·  LEO [G]║
+               ║       /                                       ║
+            4  ║JON  ↙   ·   ·   ·   ·   ·  Tom  ·   ·   ·   · ║
+               o   /                                           o
+            5  ║ ↙   ·   ·   ·  OLI Raj Sue  ·   ·   ·   ·  Dot║
+               ║                                               ║
+            6  ║ ·   ·   ·   ·  FAY  ·   ·  Ben Ivy  ·   ·   · ║
+       rust    ║                                               ║  pink
+            7  ║Pip  ·   ·   ·  ( ) Gus  ·   ·   ·   ·  Kim  · ║
+               ║                                               ║
+            8  ║ ·   ·   ·   ·   ·   ·   ·   ·   ·   ·   ·   · ║
+               o═══════════════o═══════════════o═══════════════o
+                     lime            plum            teal
+      Going by your joins, it reaches rust, which you haven't joined yet.
+      """
+  })
+}
