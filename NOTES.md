@@ -15,6 +15,7 @@
 9. The kicks that the coach names are enough by themselves to show what the coach says, and none is spare.
 10. A kick that I take by `follow` starts where the earlier one stopped, and its report is the one that I'd get by typing that kick myself.
 11. Following a kick leaves my earlier kicks and my notes as they were.
+12. When the coach promises a goal, either my plan of that shot reaches the goal or the hint tells me that it won't, and never both.
 
 ## Other rules
 - A practice kick names a child each time the ball gets to their square, including the last square and a bounce off a post, but not for standing where the kick starts. It rolls past defenders, and the goal isn't mentioned.

@@ -84,6 +84,17 @@ pub fn Game.play(edit self, command: Command) -> Text uses nothing {
   // The hint that's printed is the one that's proved true.
   claim if command is :hint { succeeds and result == narration.hint(@hint()) }
 
+  // A plan shows a goal just when the shot scores by the player's notes, and a promised goal has a
+  // warning just when it doesn't. So the player reads one or the other, and never both.
+  claim if command is :plan(kick) {
+    succeeds and result.ends_with("it rolls into the goal.") == @scores_by_notes(kick)
+  }
+
+  claim if command is :hint and @hint() is :shoot(kick) {
+    warning = "A plan won't show that goal, but it scores with any joins that fit your kicks."
+    succeeds and result.ends_with(warning) != @scores_by_notes(kick)
+  }
+
   match command {
     :kick(kick) => @practice(kick)
     :follow(number) => @practice(onward_kick(@field.playground, @reports, number))
@@ -124,6 +135,10 @@ spec fn Game.kick_asked(self, command: Command) -> Ball? {
       deduction.known_end(@field.playground, @reports, @reports[number - 1])
     else => none
   }
+}
+
+spec fn Game.scores_by_notes(self, kick: Ball) -> Bool {
+  @notes.level.has(kick.square) and @field.playground.shoot(@notes, kick).ending is :goal
 }
 
 fn Game.practice(edit self, kick: Ball) -> Text {

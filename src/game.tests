@@ -13,7 +13,8 @@ fn Game.say(edit self, line: Str) -> Text {
 // Returns the command that the coach suggests.
 fn Game.ask_coach(edit self) -> Text {
   hint = @say("hint")
-  (_, some(advice)) = hint.cut_text("Try: ") else panic("a hint ends with a command")
+  (_, some(advice)) =
+    hint.cut('\n').0.cut_text("Try: ") else panic("a hint's first line ends with a command")
   advice
 }
 
@@ -260,6 +261,46 @@ test "doing what the coach says always scores, whatever came before" (
   }
 
   expect text.contains("GOAL!")
+}
+
+// Each guess picks a set of joins that fits the kicks, and notes its join on one edge. The coach
+// can't rule out such a note, though it may be wrong, or clash with another guess.
+test "a promise has a warning just when its plan misses, whatever was guessed" (
+  first_field: u32,
+  guesses: [(u16, u8); 4],
+) {
+  set_time_limit(120s)
+
+  // Most fields need no warning, so each run tries several.
+  for offset, level in [Level.small, :small, :small, :small, :medium] {
+    var game = Game.new(Field.deal(level, u64(Int(first_field) + offset)))
+    var advice = game.ask_coach()
+    while not advice.starts_with("shoot") {
+      _ = game.say(advice)
+      advice = game.ask_coach()
+    }
+
+    shot = advice.trim_prefix("shoot ")
+    game.expect_promise(shot)
+    possible = deduction.candidates(game.field.playground, game.reports)
+    for (which, at) in guesses {
+      pairs = possible[which % possible.size].pairs()
+      (edge, link) = pairs[at % pairs.size]
+      _ = game.play(:join(edge, link))
+      game.expect_promise(shot)
+    }
+  }
+}
+
+// Expects a hint that promises this shot, agrees with its plan, and only counts as one hint.
+fn Game.expect_promise(edit self, shot: Str) {
+  var expected = "Coach: You've heard enough to be sure of a goal. Try: shoot {shot}"
+  if not @say("plan {shot}").ends_with("Going by your joins, it rolls into the goal.") {
+    expected += "\nA plan won't show that goal, but it scores with any joins that fit your kicks."
+  }
+
+  after = Game { ..self, hints: @hints + 1 }
+  expect @say("hint") == expected and self == after
 }
 
 test "a plan says when the ball hits a post" {
