@@ -33,6 +33,7 @@
 - `replay` and `follow` each take one number, in digits, of a kick that's been taken. So `replay 01` is kick 1, and `replay +1` is refused.
 - `check` gives every kick's verdict, and then any notes that no replay goes through, even after its clash. Before any kick it only says that there's none. Neither it nor `replay` changes anything, or counts as a kick or a hint.
 - The coach goes by the kicks alone, and not by the promise that every field has a scoring shot.
+- A hint that promises a goal has a second line if `plan` of that shot, by the notes as they are then, would reach an edge with no note, meet a defender or go all the way around. It's still one hint. The notes play no part in which shot is promised, even if two are sure and a plan would show only the other.
 - The coach names the kicks behind a ruled-out note or a certain join. They're picked by going from the newest to the oldest, and dropping each one if those still left show the same thing without it. That mustn't make a hint noticeably slower, even after 200 kicks on a large field.
 - After the joins, and before any tally, the ending lists the edges that each practice kick really left and came back by, if there were any kicks.
 - A line that can't be played, such as a shot from the wrong square, costs nothing. Case and blank lines are ignored.

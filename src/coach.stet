@@ -13,14 +13,14 @@ const sample_size = 200
 pub type Hint =
   | ruled_out(Edge, Link, kicks: List<Int>)  // one of the player's notes can't be right
   | certain(Edge, Link, kicks: List<Int>)    // a join that's missing from the notes
-  | shoot(Ball)
+  | shoot(Ball, plan_scores: Bool)           // a sure goal, which the notes may not show
   | practice(Ball)
 
 pub spec fn is_true(hint: Hint, playground: Playground, joins: Joins) -> Bool {
   match hint {
     :ruled_out(edge, link, _) => joins.links[edge] != link
     :certain(edge, link, _) => joins.links[edge] == link
-    :shoot(kick) => playground.spots.has(kick.square)
+    :shoot(kick, _) => playground.spots.has(kick.square)
       and joins.level.has(kick.square)
       and playground.shoot(joins, kick).ending is :goal
     :practice(kick) => playground.level.has(kick.square)
@@ -47,6 +47,7 @@ spec fn follows_from(
 
 pub fn hint(playground: Playground, reports: [Report], notes: Joins) -> Hint {
   require every report in reports { playground.level.has(report.kick.square) }
+  require notes.level == playground.level
 
   // The hint is true however the edges are joined, so long as that fits the reports.
   claim every joins: Joins {
@@ -60,6 +61,11 @@ pub fn hint(playground: Playground, reports: [Report], notes: Joins) -> Hint {
       and (every at in 1..kicks.size { kicks[at - 1] < kicks[at] })
       and follows_from(result, playground, reports, kicks, none)
       and every spared in kicks { not follows_from(result, playground, reports, kicks, spared) }
+  }
+
+  // A promise says whether the player's notes show that goal too.
+  claim if result is :shoot(kick, plan_scores) {
+    plan_scores == (playground.shoot(notes, kick).ending is :goal)
   }
 
   // The coach only says that no shot is sure to score if each one could still miss.
@@ -89,7 +95,10 @@ pub fn hint(playground: Playground, reports: [Report], notes: Joins) -> Hint {
     }
   }
 
-  if sure_shot(playground, possible) is some(kick) { return :shoot(kick) }
+  if sure_shot(playground, possible) is some(kick) {
+    return :shoot(kick, plan_scores: playground.shoot(notes, kick).ending is :goal)
+  }
+
   :practice(most_telling_kick(playground, possible))
 }
 

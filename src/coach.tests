@@ -39,7 +39,7 @@ fn expect_kicks_as_in_the_model(field: Field, kicks: [(u8, Heading)]) {
         expect named == expected_kicks(playground, reports, joins => joins.links[edge] == link)
         notes.join(edge, link)
       }
-      :shoot(_) | :practice(_) => return
+      :shoot(_, _) | :practice(_) => return
     }
   }
 }

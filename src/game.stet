@@ -90,7 +90,7 @@ pub fn Game.play(edit self, command: Command) -> Text uses nothing {
     succeeds and result.ends_with("it rolls into the goal.") == @scores_by_notes(kick)
   }
 
-  claim if command is :hint and @hint() is :shoot(kick) {
+  claim if command is :hint and @hint() is :shoot(kick, _) {
     warning = "A plan won't show that goal, but it scores with any joins that fit your kicks."
     succeeds and result.ends_with(warning) != @scores_by_notes(kick)
   }

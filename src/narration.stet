@@ -93,7 +93,11 @@ pub fn hint(hint: Hint) -> Text {
       edges = "{names.edge(edge)} {names.edge(link.partner)}"
       "Coach: {reason}. Try: join {edges} {link.twist.name}"
     }
-    :shoot(kick) => "Coach: You've heard enough to be sure of a goal. Try: shoot {names.kick(kick)}"
+    :shoot(kick, plan_scores) => {
+      promise = "Coach: You've heard enough to be sure of a goal. Try: shoot {names.kick(kick)}"
+      warning = "A plan won't show that goal, but it scores with any joins that fit your kicks."
+      if plan_scores { promise } else { "{promise}\n{warning}" }
+    }
     :practice(kick) => "Coach: No shot is sure to score yet. Try: kick {names.kick(kick)}"
   }
 }
