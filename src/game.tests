@@ -64,8 +64,10 @@ test "following never gives away a direction that the kicks haven't shown" {
   // Even the right notes don't settle it, but another kick does.
   for (edge, link) in secret.pairs() { _ = game.play(:join(edge, link)) }
   before = copy game
-  expect game.say("follow 1")
-    == "Your kicks don't show yet which way kick 1 was rolling when it stopped at b3."
+  expect game.say("follow 1") == """
+    Your kicks don't show yet which way kick 1 was rolling when it stopped at b3.
+    Noting joins won't settle it. Take a different kick, and then try: follow 1
+    """
   expect game == before
 
   _ = game.say("kick f2 e")
@@ -334,7 +336,8 @@ test "the help gives every command, and explains the marks in a drawing" {
       kick c3 ne      Practice from any square: n, ne, e, se, s, sw, w or nw. The
                       ball rolls 9 squares, and nobody stops it. You hear who it
                       passes and where it stops.
-      follow 2        Kick the ball on from where practice kick 2 stopped.
+      follow 2        Kick the ball on from where practice kick 2 stopped, once
+                      your kicks show which way it was rolling.
       join red blue   Note a join that you believe in. Add "mirrored" for a twist.
       unjoin red      Take one back.
       replay 2        Roll practice kick 2 again, going by your own joins.

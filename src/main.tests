@@ -719,6 +719,7 @@ test "a kick can't be followed until its direction is shown, and asking is free"
     expect text.starts_with("""
       Kick 1, a2 e: passes nobody, and stops at b3.
       Your kicks don't show yet which way kick 1 was rolling when it stopped at b3.
+      Noting joins won't settle it. Take a different kick, and then try: follow 1
       Kick 2, b1 e: passes Fay, Sue, IVY, and stops at c4.
       Kick 3, b3 e: passes Ben, OLI, Cal, and stops at c2.
       """)
@@ -971,6 +972,74 @@ test "the coach warns of a plan on a large field" with scenarios {
                o═══════════════o═══════════════o═══════════════o
                      lime            plum            teal
       Going by your joins, it reaches rust, which you haven't joined yet.
+      """
+  })
+}
+
+test "a refused follow says what would help, and the right notes don't settle it" with scenarios {
+  with_program(() => {
+    moves = """
+      kick a2 e; follow 1; join red pink mirrored; join blue gold; join green teal mirrored
+      check; follow 1; follow 2; kick b1 e; follow 1; shoot f4 sw
+      """
+    expect session("--level small --field 1", moves) == """
+      Kick 1, a2 e: passes nobody, and stops at b3.
+      Your kicks don't show yet which way kick 1 was rolling when it stopped at b3.
+      Noting joins won't settle it. Take a different kick, and then try: follow 1
+      Your joins: red and pink, mirrored.
+      Your joins: red and pink, mirrored; blue and gold, plain.
+      Your joins: red and pink, mirrored; blue and gold, plain; green and teal, mirrored.
+      Kick 1 fits your joins.
+      No kick tests: red and pink, mirrored; blue and gold, plain.
+      Your kicks don't show yet which way kick 1 was rolling when it stopped at b3.
+      Noting joins won't settle it. Take a different kick, and then try: follow 1
+      Give the number of a kick that you've taken, as in: follow 1
+      Kick 2, b1 e: passes Fay, Sue, IVY, and stops at c4.
+      Kick 3, b3 e: passes Ben, OLI, Cal, and stops at c2.
+                      red            blue
+                 a   b   c   d   e   f   g   h
+               o═══════════2═══o═══1═══════════o
+            1  ║NED  ·   ·  [G]  ↙  Fay  ·  Sue║
+               ║               /               ║
+            2  ║ ·   ·   ·   ↙   ·  ( ) ( )  · ║
+       teal    ║           /                   ║  green
+            3  ║ ·   ·   ↙  Ben  ·  OLI Cal  · ║
+               ║       /                       ║
+            4  ║IVY  ↙   ·  Max  ·  (↙) ( )  · ║
+               o═══2═══════════o═══1═══════════o
+                     pink            gold
+        1  out by gold from f4, in by blue at e1 sw
+        2  out by pink from b4, in by red at d1 se (mirrored)
+
+      GOAL! The ball wraps around the world 2 times, and rolls in.
+
+      The joins were:
+        red and pink, mirrored     (you had it)
+        blue and gold, plain       (you had it)
+        green and teal, mirrored   (you had it)
+
+      Your practice kicks went through:
+        Kick 1, a2 e: green to teal
+        Kick 2, b1 e: green to teal
+        Kick 3, b3 e: green to teal
+
+      You used 3 practice kicks and 0 hints. The coach needs 2 kicks here.
+      """
+  })
+}
+
+test "a refused follow gives its number on both lines, and the help warns of it" with scenarios {
+  with_program(() => {
+    moves = "hint; kick a1 w; follow 1; kick a1 w; follow 02; help"
+    expect session("--level medium --field 8", moves) == """
+      Coach: No shot is sure to score yet. Try: kick a1 w
+      Kick 1, a1 w: passes Gus, UMA, Leo, IVY, and stops at h1.
+      Your kicks don't show yet which way kick 1 was rolling when it stopped at h1.
+      Noting joins won't settle it. Take a different kick, and then try: follow 1
+      Kick 2, a1 w: passes Gus, UMA, Leo, IVY, and stops at h1.
+      Your kicks don't show yet which way kick 2 was rolling when it stopped at h1.
+      Noting joins won't settle it. Take a different kick, and then try: follow 2
+      {narration.help(:medium)}
       """
   })
 }
