@@ -1,7 +1,7 @@
 # Notes
 
 ## Open questions about the spec
-1. Should `follow` be allowed to give away a direction? The ticket "Follow the ball" has it print the direction that the earlier kick was rolling in when it stopped, but rule 4 says that a kick tells only the children and the stop. Usually the player can work that direction out, and nothing is given away. For about 1 first kick in 25 they can't: on small field 1, `kick a2 e` passes nobody and stops at b3, rolling north under some joins and east under others. The ticket doesn't name rule 4, so the rule is kept, and `follow` is refused in just those cases. To always follow, rules 4 and 5 would have to count that direction as heard, and the coach and replays would have to use it.
+None.
 
 ## Rules that must always hold
 1. Every edge has exactly one partner, which isn't itself, and both agree on the twist. So the ball never goes out.
@@ -16,12 +16,13 @@
 10. A kick that I take by `follow` starts where the earlier one stopped, and its report is the one that I'd get by typing that kick myself.
 11. Following a kick leaves my earlier kicks and my notes as they were.
 12. When the coach promises a goal, either my plan of that shot reaches the goal or the hint tells me that it won't, and never both.
+13. That warning, and the advice after a refused `follow`, tell me nothing that my own kicks and notes haven't shown.
 
 ## Other rules
 - A practice kick names a child each time the ball gets to their square, including the last square and a bounce off a post, but not for standing where the kick starts. It rolls past defenders, and the goal isn't mentioned.
 - Practice kicks are unlimited.
 - `follow N` takes a new practice kick from where kick N stopped, in the direction that the ball was then rolling. After an edge or a post, that's the direction it came away in. N may be any kick that's been taken, and the notes play no part. From then on, the new kick is treated as if it had been typed in full.
-- `follow N` is refused, at no cost, while the kicks so far leave more than one direction possible. Like the coach, it goes by all of the kicks and nothing else, so a later kick can settle it.
+- `follow N` is refused, at no cost, while the kicks so far leave more than one direction possible. Like the coach, it goes by all of the kicks and nothing else, so a later kick can settle it. The refusal's second line says that notes won't, and to take a different kick and try again. Both lines give N without leading zeros. A bad number gets one line.
 - A post stands where two edges meet, and a ball that hits it bounces straight back.
 - The goal alone wins. The player's notes are only marked right or wrong at the end.
 - Only defenders stop a shot. One that meets neither a defender nor the goal misses when it's back at its start, on the same heading.

@@ -73,6 +73,13 @@ pub fn Game.play(edit self, command: Command) -> Text uses nothing {
     }
   }
 
+  // That refusal always says what would help, for the kick that was asked for.
+  claim if command is :follow(number)
+      and 1 <= number <= old @reports.size
+      and fails Mistake { advice } {
+    advice.ends_with("Take a different kick, and then try: follow {number}")
+  }
+
   // The player's notes only change when they say so.
   claim if command is not :join(_, _) | :unjoin(_) { @notes == old @notes }
   claim if command is :join(edge, link) { @notes.is_after_joining(old @notes, edge, link) }

@@ -678,21 +678,39 @@ fn Game.follows_like_model(edit self, number: Int) -> Bool {
     typist.say("kick {names.kick(end)}")
   } else {
     stop = names.square(end.square)
-    "Your kicks don't show yet which way kick {number} was rolling when it stopped at {stop}."
+    """
+      Your kicks don't show yet which way kick {number} was rolling when it stopped at {stop}.
+      Noting joins won't settle it. Take a different kick, and then try: follow {number}
+      """
   }
 
   expect @say("follow {number}") == expected and self == typist
   is_shown
 }
 
-test "every first kick on a small field is followed, but for the few that leave a doubt" {
+// Whether there's a practice kick after which this one can be followed.
+fn Game.can_settle(self, number: Int) -> Bool {
+  for square in @notes.level.squares() {
+    for heading in Heading.all {
+      var game = copy self
+      _ = game.play(:kick(Ball { square, heading }))
+      if game.follows_like_model(number) { return true }
+    }
+  }
+
+  false
+}
+
+test "every first kick on a small field is followed, at once or after one different kick" {
   fresh = Game.new(Field.deal(:small, 1))
   var refused = 0
   for square in Level.small.squares() {
     for heading in Heading.all {
       var game = copy fresh
       _ = game.play(:kick(Ball { square, heading }))
-      if not game.follows_like_model(1) { refused += 1 }
+      if game.follows_like_model(1) { continue }
+      refused += 1
+      expect game.can_settle(1)
     }
   }
 
