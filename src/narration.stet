@@ -18,7 +18,8 @@ pub fn help(level: Level) -> Text {
       kick c3 ne      Practice from any square: n, ne, e, se, s, sw, w or nw. The
                       ball rolls {level.roll} squares, and nobody stops it. You hear who it
                       passes and where it stops.
-      follow 2        Kick the ball on from where practice kick 2 stopped.
+      follow 2        Kick the ball on from where practice kick 2 stopped, once
+                      your kicks show which way it was rolling.
       join red blue   Note a join that you believe in. Add "mirrored" for a twist.
       unjoin red      Take one back.
       replay 2        Roll practice kick 2 again, going by your own joins.
@@ -47,7 +48,10 @@ pub fn report(number: Int, report: Report) -> Text {
 
 pub fn unknown_direction(number: Int, report: Report) -> Text {
   stop = names.square(report.stop)
-  "Your kicks don't show yet which way kick {number} was rolling when it stopped at {stop}."
+  """
+    Your kicks don't show yet which way kick {number} was rolling when it stopped at {stop}.
+    Noting joins won't settle it. Take a different kick, and then try: follow {number}
+    """
 }
 
 pub fn join(edge: Edge, link: Link) -> Text {
