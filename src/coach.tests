@@ -1,5 +1,6 @@
 import ./field { Field }
-import ./grid { Level }
+import ./grid { Level, ball }
+import ./samples { AnyKick }
 
 // A model of how the coach picks kicks, which works the candidates out again for each one.
 fn expected_kicks(
@@ -16,15 +17,12 @@ fn expected_kicks(
   left
 }
 
-type Kicks = List<(u8, Heading)> where it.size <= 6
+type Kicks = List<AnyKick> where it.size <= 6
 
 // Asks for hints and follows them, for as long as they're about the notes.
-fn expect_kicks_as_in_the_model(field: Field, kicks: [(u8, Heading)]) {
+fn expect_kicks_as_in_the_model(field: Field, kicks: [Ball]) {
   playground = field.playground
-  squares = playground.level.squares()
-  reports = kicks.map(((at, heading)) => {
-    field.practice(Ball { square: squares[at % squares.size], heading })
-  })
+  reports = kicks.map(kick => field.practice(kick))
 
   var notes = Joins.empty(playground.level)
   notes.join(0, Link { partner: 1, twist: :plain })
@@ -50,11 +48,13 @@ test "the coach names the kicks that remain after dropping spare ones, newest fi
   kicks: Kicks,
 ) {
   set_time_limit(120s)
-  expect_kicks_as_in_the_model(Field.deal(if is_small { :small } else { :medium }, number), kicks)
+  level: Level = if is_small { :small } else { :medium }
+  expect_kicks_as_in_the_model(Field.deal(level, number), kicks.map(kick => kick.on(level)))
 }
 
 // The model is too slow to try many large fields.
 test "the coach picks kicks the same way on a large field" {
   set_time_limit(120s)
-  expect_kicks_as_in_the_model(Field.deal(:large, 3), [(1, :se), (40, :n), (1, :se), (70, :w)])
+  kicks = [ball(1, 0, :se), ball(4, 3, :n), ball(1, 0, :se), ball(10, 5, :w)]
+  expect_kicks_as_in_the_model(Field.deal(:large, 3), kicks)
 }

@@ -1,5 +1,5 @@
 import ./grid { Ball, Heading, Level, Square, ball }
-import ./samples { klein_bottle, yard }
+import ./samples { heard, klein_bottle, yard }
 
 test "before any kick, every pairing and twist is a candidate, once" {
   (level, count) = each((Level.small, 15 * 8), (Level.medium, 105 * 16), (Level.large, 945 * 32))
@@ -34,10 +34,6 @@ test "where straight kicks stop is enough to tell all joins apart" {
   }
 
   expect alike.size == 0
-}
-
-fn heard(kick: Ball) -> Report {
-  yard().practice(klein_bottle(), kick) else panic("the joins are complete")
 }
 
 test "a kick's end has the direction that the ball came away in, after an edge or a post" {

@@ -1,13 +1,14 @@
 import ./grid { Edge, Heading, Level, Square, ball }
 import ./joins { Link, Twist }
-import ./samples { klein_bottle, yard }
+import ./samples { AnyKick, klein_bottle, yard }
 
 fn sample_game() -> Game {
   Game.new(Field.of(yard(), klein_bottle(), ball(0, 1, :w)) else panic("that shot scores"))
 }
 
+// What the player reads after typing this line.
 fn Game.say(edit self, line: Str) -> Text {
-  @play(command.parse(@field.playground.level, line)) catch mistake { mistake.advice }
+  @answer(command.parse(@field.playground.level, line)) catch mistyped { mistyped.advice }
 }
 
 // Returns the command that the coach suggests.
@@ -243,16 +244,12 @@ test "the coach corrects a note, gives a join, and then the shot" {
 test "doing what the coach says always scores, whatever came before" (
   level: Level,
   number: u64,
-  first_kick: (u8, Heading)?,
+  first_kick: AnyKick?,
   guess: (u8, u8),
 ) {
   set_time_limit(120s)
   var game = Game.new(Field.deal(level, number)), text = ""
-  if first_kick is some((at, heading)) {
-    squares = level.squares()
-    _ = game.play(:kick(Ball { square: squares[at % squares.size], heading }))
-  }
-
+  if first_kick is some(kick) { _ = game.play(:kick(kick.on(level))) }
   _ = game.say("join {names.edge(guess.0 % 6)} {names.edge(guess.1 % 6)}")
 
   // There can be one note to take back, a kick and a note for each join, and the shot.
@@ -474,7 +471,7 @@ fn listed_routes(text: Str) -> List<Text> {
   text.lines().filter(line => line.starts_with("  Kick ")).map(line => "{line}")
 }
 
-type Kicks = List<(u8, Heading)> where it.size <= 8
+type Kicks = List<AnyKick> where it.size <= 8
 
 // `guess` is which shot to take, or none for the one that scores.
 test "all that a game printed is true of the joins that it reveals" (
@@ -486,8 +483,7 @@ test "all that a game printed is true of the joins that it reveals" (
   set_time_limit(120s)
   var game = Game.new(Field.deal(level, number))
   playground = game.field.playground
-  squares = level.squares()
-  practice = kicks.map(((at, heading)) => Ball { square: squares[at % squares.size], heading })
+  practice = kicks.map(kick => kick.on(level))
   var reports = List<Text>()
   for kick in practice { reports.push(game.say("kick {names.kick(kick)}")) }
 
@@ -638,10 +634,9 @@ test "replays and checks agree with a model, whatever was noted" (
     _ = game.say("join {names.edge(edge)} {names.edge(partner)} {twist.name}")
   }
 
-  squares = level.squares()
   var verdicts = List<Text>(), untested = Set.of(List.filled_by(10, edge => Edge(edge)))
-  for index, (at, heading) in kicks {
-    heard = game.play(:kick(Ball { square: squares[at % squares.size], heading }))
+  for index, kick in kicks {
+    heard = game.play(:kick(kick.on(level)))
     model = game.expected_replay(index + 1)
     text = game.say("replay {index + 1}")
     expect text.starts_with(drawing.draw(game.field.playground, model.path))
@@ -717,7 +712,7 @@ test "every first kick on a small field is followed, at once or after one differ
   expect refused == 13
 }
 
-type Move = kick(u8, Heading) | follow(u8) | join(u8, u8)
+type Move = kick(AnyKick) | follow(u8) | join(u8, u8)
 type Moves = List<Move> where it.size <= 6
 
 test "following agrees with a model, whatever came before" (
@@ -727,11 +722,9 @@ test "following agrees with a model, whatever came before" (
 ) {
   set_time_limit(120s)
   var game = Game.new(Field.deal(level, number))
-  squares = level.squares()
   for move in moves {
     match move {
-      :kick(at, heading) =>
-        _ = game.play(:kick(Ball { square: squares[at % squares.size], heading }))
+      :kick(kick) => _ = game.play(:kick(kick.on(level)))
       :follow(at) if not game.reports.is_empty() =>
         _ = game.follows_like_model(Int(at) % game.reports.size + 1)
       :follow(_) => expect game.say("follow 1") == follow_advice

@@ -1,6 +1,6 @@
 import ./command
 import ./grid { ball }
-import ./samples { ann, ben, kim, klein_bottle, tom, yard }
+import ./samples { ann, ben, heard, kim, klein_bottle, tom, yard }
 
 fn noted(lines: [Str]) -> Joins {
   var notes = Joins.empty(:small)
@@ -10,10 +10,6 @@ fn noted(lines: [Str]) -> Joins {
   }
 
   notes
-}
-
-fn heard(kick: Ball) -> Report {
-  yard().practice(klein_bottle(), kick) else panic("the joins are complete")
 }
 
 fn replayed(kick: Ball, notes: [Str]) -> Replay { Replay(yard(), noted(notes), heard(kick)) }

@@ -5,9 +5,9 @@
 //   2  ( ) Ann  .   .  TOM  .  Ben  .
 //   3   .   .   .  KIM [G]  .   .   .
 //   4   .  ( )  .   .   .   .   .   .
-import ./grid { Square }
+import ./grid { Ball, Heading, Level, Square }
 import ./joins { Joins, Link }
-import ./playground { Child, Playground }
+import ./playground { Child, Playground, Report }
 
 pub const ann = Child { name: :ann, square: Square { column: 1, row: 1 }, is_defender: false }
 pub const ben = Child { name: :ben, square: Square { column: 6, row: 1 }, is_defender: false }
@@ -30,4 +30,17 @@ pub fn klein_bottle() -> Joins {
   joins.join(1, Link { partner: 3, twist: :plain })
   joins.join(2, Link { partner: 5, twist: :mirrored })
   joins
+}
+
+// The report of a practice kick on that field.
+pub fn heard(kick: Ball) -> Report {
+  yard().practice(klein_bottle(), kick) else panic("the joins are complete")
+}
+
+// A kick for a test to generate, which suits any level.
+pub data AnyKick { square: u8, heading: Heading }
+
+pub fn AnyKick.on(self, level: Level) -> Ball {
+  squares = level.squares()
+  Ball { square: squares[@square % squares.size], heading: @heading }
 }
