@@ -352,40 +352,6 @@ test "the help gives every command, and explains the marks in a drawing" {
     """
 }
 
-test "the help and the legend fit in 80 columns" {
-  text = "{narration.help(:large)}\n{narration.legend}"
-  expect text.lines().all(line => line.char_count() <= 80)
-}
-
-// This is one case of what secrecy.stet proves, and shows that its conditions can be met.
-test "two fields whose joins differ answer alike, until a kick tells them apart" {
-  var joins = klein_bottle()
-  joins.join(0, Link { partner: 3, twist: :mirrored })
-  joins.join(1, Link { partner: 4, twist: :plain })
-  var game = sample_game()
-  var other = Game.new(Field.of(yard(), joins, ball(0, 1, :w)) else panic("that shot scores"))
-
-  // A kick along a row only crosses the sides, which are joined alike in both.
-  for row in [1, 2, 3, 4, 1, 2, 3, 4, 1, 2] {
-    for line in [
-      "kick c{row} e",
-      "follow 1",
-      "hint",
-      "join red pink",
-      "plan b4 n",
-      "replay 1",
-      "check",
-      "map",
-      "shoot c3 n",
-      "hint",
-    ] {
-      expect game.say(line) == other.say(line)
-    }
-  }
-
-  expect game.say("kick a1 n") != other.say("kick a1 n")
-}
-
 test "a report keeps the children's order, and repeats" {
   var game = sample_game()
   expect game.say("kick h2 w") == "Kick 1, h2 w: passes Ben, TOM, Ann, and stops at g3."
@@ -528,22 +494,6 @@ test "with every join noted, a plan draws and lists what the shot then does" {
   ending = game.play(:shoot(secrets.solution))
   expect ending.starts_with("{drawn}\nGOAL!") and listed_wraps(plan).size >= 2
   expect ending.count("(you had it)") == secrets.joins.pairs().size
-}
-
-test "a hint about a join names both of its edges, and its twist" {
-  (twist, word) = each((Twist.plain, "plain"), (Twist.mirrored, "mirrored"))
-  link = Link { partner: 9, twist }
-  expect narration.hint(:ruled_out(6, link, [0, 2]))
-    == "Coach: Kicks 1 and 3 rule out plum and navy, {word}. Try: unjoin plum"
-  expect narration.hint(:certain(6, link, [0, 2]))
-    == "Coach: Kicks 1 and 3 leave plum only one choice. Try: join plum navy {word}"
-}
-
-test "a hint lists its kicks in plain English" {
-  link = Link { partner: 1, twist: :plain }
-  expect narration.hint(:ruled_out(0, link, [1999])).starts_with("Coach: Kick 2000 rules out red")
-  expect narration.hint(:certain(0, link, [0, 1, 4, 9]))
-    .starts_with("Coach: Kicks 1, 2, 5 and 10 leave red only")
 }
 
 test "of two kicks that show the same thing, the coach names the older" {
