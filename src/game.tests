@@ -2,18 +2,27 @@ import ./grid { Edge, Heading, Level, Square, ball }
 import ./joins { Link, Twist }
 import ./samples { AnyKick, klein_bottle, yard }
 
-fn sample_game() -> Game {
+// A new game on the field of samples.tests.
+pub fn sample_game() -> Game {
   Game.new(Field.of(yard(), klein_bottle(), ball(0, 1, :w)) else panic("that shot scores"))
 }
 
 // What the player reads after typing this line.
-fn Game.say(edit self, line: Str) -> Text {
-  @answer(command.parse(@field.playground.level, line)) catch mistyped { mistyped.advice }
+pub fn say(edit game: Game, line: Str) -> Text {
+  game.answer(command.parse(game.field.playground.level, line)) catch mistyped { mistyped.advice }
 }
 
+pub fn field_of(game: Game) -> read Field { game.field }
+
+pub fn reports_of(game: Game) -> [Report] { game.reports }
+
+pub fn notes_of(game: Game) -> Joins { game.notes }
+
+pub fn with_another_hint(game: Game) -> Game { Game { ..game, hints: game.hints + 1 } }
+
 // Returns the command that the coach suggests.
-fn Game.ask_coach(edit self) -> Text {
-  hint = @say("hint")
+fn ask_coach(edit game: Game) -> Text {
+  hint = say(edit game, "hint")
   (_, some(advice)) =
     hint.cut('\n').0.cut_text("Try: ") else panic("a hint's first line ends with a command")
   advice
@@ -21,9 +30,9 @@ fn Game.ask_coach(edit self) -> Text {
 
 test "a practice kick tells only the children and the stop, and the map remembers it" {
   var game = sample_game()
-  expect game.say("kick f2 e") == "Kick 1, f2 e: passes Ben, KIM, and stops at g3."
-  expect game.say("kick a1 e") == "Kick 2, a1 e: passes nobody, and stops at b4."
-  expect game.say("map").lines().last_items(2) == [
+  expect say(edit game, "kick f2 e") == "Kick 1, f2 e: passes Ben, KIM, and stops at g3."
+  expect say(edit game, "kick a1 e") == "Kick 2, a1 e: passes nobody, and stops at b4."
+  expect say(edit game, "map").lines().last_items(2) == [
     "Kick 1, f2 e: passes Ben, KIM, and stops at g3.",
     "Kick 2, a1 e: passes nobody, and stops at b4.",
   ]
@@ -31,13 +40,13 @@ test "a practice kick tells only the children and the stop, and the map remember
 
 test "following a kick is the same as typing the next one, whatever was noted" {
   var game = sample_game()
-  _ = game.say("kick f2 e")
-  _ = game.say(each("map", "join green teal mirrored", "join green red"))
+  _ = say(edit game, "kick f2 e")
+  _ = say(edit game, each("map", "join green teal mirrored", "join green red"))
   var typist = copy game
-  expect game.say("follow 1") == "Kick 2, g3 e: passes Ann, TOM, Ben, and stops at h2."
-  _ = typist.say("kick g3 e")
+  expect say(edit game, "follow 1") == "Kick 2, g3 e: passes Ann, TOM, Ben, and stops at h2."
+  _ = say(edit typist, "kick g3 e")
   for (number, kick) in [(2, "h2 e"), (1, "g3 e")] {
-    expect game.say("follow {number}") == typist.say("kick {kick}")
+    expect say(edit game, "follow {number}") == say(edit typist, "kick {kick}")
   }
 
   expect game == typist
@@ -45,10 +54,11 @@ test "following a kick is the same as typing the next one, whatever was noted" {
 
 test "only a kick that was taken can be followed" {
   var game = sample_game()
-  _ = game.say("kick f2 e")
+  _ = say(edit game, "kick f2 e")
   before = copy game
   rest = each("", "0", "2", "-1", "+1", "one", "1 1", "9223372036854775807", "99999999999999999999")
-  expect game.say("follow {rest}") == "Give the number of a kick that you've taken, as in: follow 1"
+  expect say(edit game, "follow {rest}")
+    == "Give the number of a kick that you've taken, as in: follow 1"
   expect game == before
 }
 
@@ -60,26 +70,26 @@ test "following never gives away a direction that the kicks haven't shown" {
   playground = Playground { ..yard(), goal: Square { column: 1, row: 2 } }
   (secret, kick) = each((klein_bottle(), "b3 e"), (joins, "b3 n"))
   var game = Game.new(Field.of(playground, secret, ball(1, 3, :n)) else panic("that shot scores"))
-  expect game.say("kick a2 e") == "Kick 1, a2 e: passes Ann, TOM, Ben, and stops at b3."
+  expect say(edit game, "kick a2 e") == "Kick 1, a2 e: passes Ann, TOM, Ben, and stops at b3."
 
   // Even the right notes don't settle it, but another kick does.
   for (edge, link) in secret.pairs() { _ = game.play(:join(edge, link)) }
   before = copy game
-  expect game.say("follow 1") == """
+  expect say(edit game, "follow 1") == """
     Your kicks don't show yet which way kick 1 was rolling when it stopped at b3.
     Noting joins won't settle it. Take a different kick, and then try: follow 1
     """
   expect game == before
 
-  _ = game.say("kick f2 e")
-  expect game.say("follow 1").starts_with("Kick 3, {kick}: ")
+  _ = say(edit game, "kick f2 e")
+  expect say(edit game, "follow 1").starts_with("Kick 3, {kick}: ")
 }
 
 test "a goal ends the game with the path and the joins" {
   var game = sample_game()
-  _ = game.say("join pink red")
-  _ = game.say("join blue gold mirrored")
-  text = game.say("shoot a2 w")
+  _ = say(edit game, "join pink red")
+  _ = say(edit game, "join blue gold mirrored")
+  text = say(edit game, "shoot a2 w")
   expect game.is_over and text.contains("[G]──←───←───← 1")
   expect text.ends_with("""
       1  out by teal from a2, in by green at h3 w (mirrored)
@@ -102,7 +112,7 @@ test "a miss or giving up ends the game too, and names a scoring shot" {
     ("quit", "This shot would have scored: a2 w."),
   )
   var game = sample_game()
-  text = game.say(line)
+  text = say(edit game, line)
   expect game.is_over and text.contains(verdict) and text.contains("green and teal, mirrored")
 }
 
@@ -112,8 +122,11 @@ test "the ending lists the edges that each kick really went through, before any 
     ("shoot a2 w", "\n\nYou used 3 practice kicks and 0 hints. The coach needs 1 kick here."),
   )
   var game = sample_game()
-  for move in ["kick a1 se", "kick h2 e", "kick b2 n", "join red green"] { _ = game.say(move) }
-  expect game.say(line).ends_with("""
+  for move in ["kick a1 se", "kick h2 e", "kick b2 n", "join red green"] {
+    _ = say(edit game, move)
+  }
+
+  expect say(edit game, line).ends_with("""
       green and teal, mirrored   (you had another pairing)
 
     Your practice kicks went through:
@@ -125,120 +138,126 @@ test "the ending lists the edges that each kick really went through, before any 
 
 test "with no kicks, giving up ends with the joins" {
   var game = sample_game()
-  expect game.say("quit").ends_with("  green and teal, mirrored   (not noted)")
+  expect say(edit game, "quit").ends_with("  green and teal, mirrored   (not noted)")
 }
 
 test "a shot from the wrong square isn't used up" {
   var game = sample_game()
-  expect game.say("shoot f3 w") == "Take your shot from one of the ( ) spots: a2, b4."
+  expect say(edit game, "shoot f3 w") == "Take your shot from one of the ( ) spots: a2, b4."
   expect game == sample_game()
 }
 
 test "a new join replaces the ones that it clashes with" {
   var game = sample_game()
-  _ = game.say("join red blue")
-  expect game.say("join teal gold mirrored")
+  _ = say(edit game, "join red blue")
+  expect say(edit game, "join teal gold mirrored")
     == "Your joins: red and blue, plain; gold and teal, mirrored."
-  expect game.say("join blue gold") == "Your joins: blue and gold, plain."
-  expect game.say("map").ends_with("Your joins: blue and gold, plain.")
-  expect game.say("unjoin gold") == "You have no joins noted."
+  expect say(edit game, "join blue gold") == "Your joins: blue and gold, plain."
+  expect say(edit game, "map").ends_with("Your joins: blue and gold, plain.")
+  expect say(edit game, "unjoin gold") == "You have no joins noted."
 }
 
 test "taking a join back, by either of its edges, keeps the other notes" {
   var game = sample_game()
-  _ = game.say("join red blue")
-  both = game.say("join gold teal mirrored")
-  expect game.say("unjoin pink") == both
-  expect game.say("unjoin {each("red", "blue")}") == "Your joins: gold and teal, mirrored."
+  _ = say(edit game, "join red blue")
+  both = say(edit game, "join gold teal mirrored")
+  expect say(edit game, "unjoin pink") == both
+  expect say(edit game, "unjoin {each("red", "blue")}") == "Your joins: gold and teal, mirrored."
 }
 
 test "a plan follows the player's joins, right or wrong" {
   var game = sample_game()
-  expect game.say("plan a2 w").ends_with("it reaches teal, which you haven't joined yet.")
-  _ = game.say("join teal green")
-  expect game.say("plan a2 w").ends_with("Going by your joins, TOM stops it at e2.")
-  _ = game.say("join teal green mirrored")
-  expect game.say("plan a2 w").ends_with("Going by your joins, it rolls into the goal.")
+  expect say(edit game, "plan a2 w").ends_with("it reaches teal, which you haven't joined yet.")
+  _ = say(edit game, "join teal green")
+  expect say(edit game, "plan a2 w").ends_with("Going by your joins, TOM stops it at e2.")
+  _ = say(edit game, "join teal green mirrored")
+  expect say(edit game, "plan a2 w").ends_with("Going by your joins, it rolls into the goal.")
   expect not game.is_over
 }
 
 test "a replay follows the player's joins, right or wrong" {
   var game = sample_game()
-  _ = game.say("kick f2 e")
-  expect game.say("replay 1").ends_with("""
+  _ = say(edit game, "kick f2 e")
+  expect say(edit game, "replay 1").ends_with("""
     Kick 1, f2 e: passes Ben, KIM, and stops at g3.
     By your joins: passes Ben, and reaches green with 7 squares to go.
     Kick 1 is open at green. Still to pass: KIM.
     """)
-  _ = game.say("join teal green")
-  expect game.say("replay 1").ends_with("""
+  _ = say(edit game, "join teal green")
+  expect say(edit game, "replay 1").ends_with("""
       1  out by green from h2, in by teal at a2 e
     Kick 1, f2 e: passes Ben, KIM, and stops at g3.
     By your joins: passes Ben, Ann, TOM, Ben, and stops at g2.
     Kick 1 clashes. At least one of these is wrong: green and teal, plain.
     """)
-  _ = game.say("join teal green mirrored")
-  expect game.say("replay 1").ends_with("and stops at g3.\nKick 1 fits your joins.")
+  _ = say(edit game, "join teal green mirrored")
+  expect say(edit game, "replay 1").ends_with("and stops at g3.\nKick 1 fits your joins.")
 }
 
 test "only a kick that was taken can be replayed" {
   var game = sample_game()
-  _ = game.say("kick f2 e")
+  _ = say(edit game, "kick f2 e")
   before = copy game
   rest = each("", "0", "2", "-1", "+1", "one", "1 1", "9223372036854775807", "99999999999999999999")
-  expect game.say("replay {rest}") == "Give the number of a kick that you've taken, as in: replay 1"
+  expect say(edit game, "replay {rest}")
+    == "Give the number of a kick that you've taken, as in: replay 1"
   expect game == before
 }
 
 test "a check gives each kick's verdict, and then the notes that no kick tests" {
   var game = sample_game()
-  _ = game.say("join gold blue")
-  expect game.say("check") == "You haven't taken a practice kick yet."
+  _ = say(edit game, "join gold blue")
+  expect say(edit game, "check") == "You haven't taken a practice kick yet."
 
-  for move in ["kick a1 se", "kick f2 e", "kick b2 n", "join teal green"] { _ = game.say(move) }
-  expect game.say("check") == """
+  for move in ["kick a1 se", "kick f2 e", "kick b2 n", "join teal green"] {
+    _ = say(edit game, move)
+  }
+
+  expect say(edit game, "check") == """
     Kick 1 fits your joins.
     Kick 2 clashes. At least one of these is wrong: green and teal, plain.
     Kick 3 is open at red. Still to pass: Ann, Ann.
     No kick tests: blue and gold, plain.
     """
-  _ = game.say("unjoin blue")
-  expect game.say("check").ends_with("Still to pass: Ann, Ann.")
+  _ = say(edit game, "unjoin blue")
+  expect say(edit game, "check").ends_with("Still to pass: Ann, Ann.")
 }
 
 test "a note that a replay only goes through after its clash is neither blamed nor untested" {
   var game = sample_game()
-  for move in ["kick h2 e", "join green pink", "join red gold"] { _ = game.say(move) }
-  expect game.say("check")
+  for move in ["kick h2 e", "join green pink", "join red gold"] { _ = say(edit game, move) }
+  expect say(edit game, "check")
     == "Kick 1 clashes. At least one of these is wrong: green and pink, plain."
 }
 
 test "a replay or a check changes nothing" {
   var game = sample_game()
-  for move in ["kick f2 e", "join teal green"] { _ = game.say(move) }
+  for move in ["kick f2 e", "join teal green"] { _ = say(edit game, move) }
   before = copy game
-  _ = game.say(each("replay 1", "check"))
+  _ = say(edit game, each("replay 1", "check"))
   expect game == before
 }
 
 test "a wrong pairing is marked on both of the joins that it touches" {
   var game = sample_game()
-  _ = game.say("join pink gold")
-  expect game.say("quit").count("(you had another pairing)") == 2
+  _ = say(edit game, "join pink gold")
+  expect say(edit game, "quit").count("(you had another pairing)") == 2
 }
 
 test "the coach corrects a note, gives a join, and then the shot" {
   var game = sample_game()
-  _ = game.say("join green teal")
-  expect game.say("hint").starts_with("Coach: No shot is sure to score yet. Try: kick ")
+  _ = say(edit game, "join green teal")
+  expect say(edit game, "hint").starts_with("Coach: No shot is sure to score yet. Try: kick ")
 
-  _ = game.say("kick f2 e")
-  expect game.say("hint") == "Coach: Kick 1 rules out green and teal, plain. Try: unjoin green"
-  _ = game.say("unjoin green")
-  expect game.say("hint")
+  _ = say(edit game, "kick f2 e")
+  expect say(edit game, "hint")
+    == "Coach: Kick 1 rules out green and teal, plain. Try: unjoin green"
+  _ = say(edit game, "unjoin green")
+  expect say(edit game, "hint")
     == "Coach: Kick 1 leaves green only one choice. Try: join green teal mirrored"
-  _ = game.say("join green teal mirrored")
-  expect game.say("hint") == "Coach: You've heard enough to be sure of a goal. Try: shoot a2 w"
+  _ = say(edit game, "join green teal mirrored")
+  expect say(edit game, "hint")
+    == "Coach: You've heard enough to be sure of a goal. Try: shoot a2 w"
 }
 
 test "doing what the coach says always scores, whatever came before" (
@@ -250,12 +269,12 @@ test "doing what the coach says always scores, whatever came before" (
   set_time_limit(120s)
   var game = Game.new(Field.deal(level, number)), text = ""
   if first_kick is some(kick) { _ = game.play(:kick(kick.on(level))) }
-  _ = game.say("join {names.edge(guess.0 % 6)} {names.edge(guess.1 % 6)}")
+  _ = say(edit game, "join {names.edge(guess.0 % 6)} {names.edge(guess.1 % 6)}")
 
   // There can be one note to take back, a kick and a note for each join, and the shot.
   for _ in 0..level.edge_count() + 2 {
-    advice = game.ask_coach()
-    text = game.say(advice)
+    advice = ask_coach(edit game)
+    text = say(edit game, advice)
     if game.is_over { break }
   }
 
@@ -273,38 +292,38 @@ test "a promise has a warning just when its plan misses, whatever was guessed" (
   // Most fields need no warning, so each run tries several.
   for offset, level in [Level.small, :small, :small, :small, :medium] {
     var game = Game.new(Field.deal(level, u64(Int(first_field) + offset)))
-    var advice = game.ask_coach()
+    var advice = ask_coach(edit game)
     while not advice.starts_with("shoot") {
-      _ = game.say(advice)
-      advice = game.ask_coach()
+      _ = say(edit game, advice)
+      advice = ask_coach(edit game)
     }
 
     shot = advice.trim_prefix("shoot ")
-    game.expect_promise(shot)
-    possible = deduction.candidates(game.field.playground, game.reports)
+    expect_promise(edit game, shot)
+    possible = deduction.candidates(field_of(game).playground, reports_of(game))
     for (which, at) in guesses {
       pairs = possible[which % possible.size].pairs()
       (edge, link) = pairs[at % pairs.size]
       _ = game.play(:join(edge, link))
-      game.expect_promise(shot)
+      expect_promise(edit game, shot)
     }
   }
 }
 
 // Expects a hint that promises this shot, agrees with its plan, and only counts as one hint.
-fn Game.expect_promise(edit self, shot: Str) {
+fn expect_promise(edit game: Game, shot: Str) {
   var expected = "Coach: You've heard enough to be sure of a goal. Try: shoot {shot}"
-  if not @say("plan {shot}").ends_with("Going by your joins, it rolls into the goal.") {
+  if not say(edit game, "plan {shot}").ends_with("Going by your joins, it rolls into the goal.") {
     expected += "\nA plan won't show that goal, but it scores with any joins that fit your kicks."
   }
 
-  after = Game { ..self, hints: @hints + 1 }
-  expect @say("hint") == expected and self == after
+  after = with_another_hint(game)
+  expect say(edit game, "hint") == expected and game == after
 }
 
 test "a plan says when the ball hits a post" {
   var game = sample_game()
-  expect game.say("plan a1 se").ends_with("""
+  expect say(edit game, "plan a1 se").ends_with("""
     The ball hits a post, and bounces straight back.
     Going by your joins, it comes all the way back to you.
     """)
@@ -313,10 +332,10 @@ test "a plan says when the ball hits a post" {
 test "a player who follows the coach from the start takes as many kicks as the coach" {
   var game = Game.new(Field.deal(each(Level.all), 1)), text = "", kicks = 0, hints = 0
   while not game.is_over {
-    advice = game.ask_coach()
+    advice = ask_coach(edit game)
     hints += 1
     if advice.starts_with("kick") { kicks += 1 }
-    text = game.say(advice)
+    text = say(edit game, advice)
   }
 
   expect text.ends_with(narration.tally(kicks, hints, kicks))
@@ -324,7 +343,7 @@ test "a player who follows the coach from the start takes as many kicks as the c
 
 test "the help gives every command, and explains the marks in a drawing" {
   var game = sample_game()
-  expect game.say("help") == """
+  expect say(edit game, "help") == """
     Each colored edge is secretly joined to one other, so the ball never goes out.
     Through a plain join, a ball that leaves near the post on its left comes back in
     near the post on its left. A mirrored join swaps left and right. A ball that
@@ -354,9 +373,9 @@ test "the help gives every command, and explains the marks in a drawing" {
 
 test "a report keeps the children's order, and repeats" {
   var game = sample_game()
-  expect game.say("kick h2 w") == "Kick 1, h2 w: passes Ben, TOM, Ann, and stops at g3."
-  expect game.say("kick f2 w") == "Kick 2, f2 w: passes TOM, Ann, and stops at e3."
-  expect game.say("kick b2 n") == "Kick 3, b2 n: passes Ann, Ann, and stops at b1."
+  expect say(edit game, "kick h2 w") == "Kick 1, h2 w: passes Ben, TOM, Ann, and stops at g3."
+  expect say(edit game, "kick f2 w") == "Kick 2, f2 w: passes TOM, Ann, and stops at e3."
+  expect say(edit game, "kick b2 n") == "Kick 3, b2 n: passes Ann, Ann, and stops at b1."
 }
 
 // Reads the joins back from the end of a game, where a line is like "  red and pink, plain  (…)".
@@ -375,8 +394,8 @@ fn revealed_joins(level: Level, ending: Str) -> Joins {
   joins
 }
 
-fn Game.child_on(self, ball: Ball) -> Text? {
-  child = try @field.playground.children.first_where(child => child.square == ball.square)
+fn child_on(playground: Playground, ball: Ball) -> Text? {
+  child = try playground.children.first_where(child => child.square == ball.square)
   names.child(child)
 }
 
@@ -387,11 +406,11 @@ table expected_roll(level: Level) -> Int {
 }
 
 // A model of the words for a practice kick, which takes one step at a time.
-fn Game.expected_report(self, joins: Joins, kick: Ball) -> Text {
+fn expected_report(playground: Playground, joins: Joins, kick: Ball) -> Text {
   var ball = kick, passed = List<Text>()
   for _ in 0..expected_roll(joins.level) {
     ball = joins.step(ball) else panic("every join was revealed")
-    if @child_on(ball) is some(name) { passed.push(name) }
+    if child_on(playground, ball) is some(name) { passed.push(name) }
   }
 
   if passed.is_empty() { passed.push("nobody") }
@@ -448,20 +467,20 @@ test "all that a game printed is true of the joins that it reveals" (
 ) {
   set_time_limit(120s)
   var game = Game.new(Field.deal(level, number))
-  playground = game.field.playground
+  playground = field_of(game).playground
   practice = kicks.map(kick => kick.on(level))
   var reports = List<Text>()
-  for kick in practice { reports.push(game.say("kick {names.kick(kick)}")) }
+  for kick in practice { reports.push(say(edit game, "kick {names.kick(kick)}")) }
 
-  expect game.say("map").lines().filter(line => line.starts_with("Kick ")).join("\n")
+  expect say(edit game, "map").lines().filter(line => line.starts_with("Kick ")).join("\n")
     == reports.join("\n")
 
   var quitter = copy game
-  given_up = quitter.say("quit")
+  given_up = say(edit quitter, "quit")
   joins = revealed_joins(level, given_up)
   var routes = List<Text>()
   for at, kick in practice {
-    expect reports[at] == "Kick {at + 1}, {game.expected_report(joins, kick)}"
+    expect reports[at] == "Kick {at + 1}, {expected_report(playground, joins, kick)}"
     routes.push("  Kick {at + 1}, {expected_route(joins, kick)}")
   }
 
@@ -477,7 +496,7 @@ test "all that a game printed is true of the joins that it reveals" (
   kick = if guess is some(at) { playground.shots()[at % 32] } else { answer }
   shot = playground.shoot(joins, kick)
   wraps = expected_wraps(joins, shot.path)
-  ending = game.say("shoot {names.kick(kick)}")
+  ending = say(edit game, "shoot {names.kick(kick)}")
   expect revealed_joins(level, ending) == joins and listed_routes(ending) == routes
   expect ending.starts_with(drawing.draw(playground, shot.path)) and listed_wraps(ending) == wraps
   expect ending.contains("GOAL! The ball wraps around the world {wraps.size} times")
@@ -487,7 +506,7 @@ test "all that a game printed is true of the joins that it reveals" (
 
 test "with every join noted, a plan draws and lists what the shot then does" {
   var game = Game.new(Field.deal(each(Level.all), 2))
-  secrets = game.field.secrets()
+  secrets = field_of(game).secrets()
   for (edge, link) in secrets.joins.pairs() { _ = game.play(:join(edge, link)) }
   plan = game.play(:plan(secrets.solution))
   drawn = plan.strip_suffix("Going by your joins, it rolls into the goal.") else panic("{plan}")
@@ -498,8 +517,8 @@ test "with every join noted, a plan draws and lists what the shot then does" {
 
 test "of two kicks that show the same thing, the coach names the older" {
   var game = sample_game()
-  for move in ["kick a1 se", "kick f2 e", "kick h2 w", "kick f2 e"] { _ = game.say(move) }
-  expect game.say("hint").starts_with("Coach: Kick 2 leaves green only one choice.")
+  for move in ["kick a1 se", "kick f2 e", "kick h2 w", "kick f2 e"] { _ = say(edit game, move) }
+  expect say(edit game, "hint").starts_with("Coach: Kick 2 leaves green only one choice.")
 }
 
 // `through` has both edges of every note that the ball went through.
@@ -510,10 +529,10 @@ fn or_nobody(children: [Text]) -> Text {
 }
 
 // Writes the notes on these edges.
-fn Game.notes_on(self, edges: Set<Edge>) -> Text {
+fn notes_on(notes: Joins, edges: Set<Edge>) -> Text {
   var listed = List<Text>()
   for edge in 0..10 {
-    if edges.has(edge) and @notes.links[edge] is some(link) and edge < link.partner {
+    if edges.has(edge) and notes.links[edge] is some(link) and edge < link.partner {
       listed.push("{names.edge(edge)} and {names.edge(link.partner)}, {link.twist.name}")
     }
   }
@@ -522,14 +541,16 @@ fn Game.notes_on(self, edges: Set<Edge>) -> Text {
 }
 
 // A model of a replay's words, which takes one step at a time.
-fn Game.expected_replay(self, number: Int) -> ModelReplay {
-  report = @reports[number - 1]
+fn expected_replay(game: Game, number: Int) -> ModelReplay {
+  playground = field_of(game).playground
+  notes = notes_of(game)
+  report = reports_of(game)[number - 1]
   heard = report.passed.map(child => names.child(child))
-  var ball = report.kick, path: List<Ball> = [report.kick], left = expected_roll(@notes.level)
+  var ball = report.kick, path: List<Ball> = [report.kick], left = expected_roll(notes.level)
   var passed = List<Text>(), through = Set<Edge>(), blamed = Set<Edge>(), stuck_at = ""
   while left > 0 {
-    if @notes.level.ahead(ball) is :edge(exit) {
-      link = @notes.links[exit.edge] else {
+    if notes.level.ahead(ball) is :edge(exit) {
+      link = notes.links[exit.edge] else {
         stuck_at = names.edge(exit.edge)
         break
       }
@@ -538,10 +559,10 @@ fn Game.expected_replay(self, number: Int) -> ModelReplay {
       if heard.starts_with(passed) { blamed.extend([exit.edge, link.partner]) }
     }
 
-    ball = @notes.step(ball) else panic("that edge has a note")
+    ball = notes.step(ball) else panic("that edge has a note")
     path.push(ball)
     left -= 1
-    if @child_on(ball) is some(name) { passed.push(name) }
+    if child_on(playground, ball) is some(name) { passed.push(name) }
   }
 
   finish = match left {
@@ -555,7 +576,7 @@ fn Game.expected_replay(self, number: Int) -> ModelReplay {
   } else if left > 0 and heard.starts_with(passed) {
     "is open at {stuck_at}. Still to pass: {or_nobody(heard[passed.size..])}"
   } else {
-    "clashes. At least one of these is wrong: {@notes_on(blamed)}"
+    "clashes. At least one of these is wrong: {notes_on(notes, blamed)}"
   }
 
   line = "By your joins: passes {or_nobody(passed)}, and {finish}."
@@ -573,7 +594,7 @@ test "replays and checks agree with a model, whatever was noted" (
 ) {
   set_time_limit(120s)
   var game = Game.new(Field.deal(level, number))
-  for at, (edge, link) in game.field.secrets().joins.pairs() {
+  for at, (edge, link) in field_of(game).secrets().joins.pairs() {
     (partner, twist) = match beliefs[at] {
       :right => (link.partner, link.twist)
       :wrong_twist => (link.partner, Twist.all[1 - Int(link.twist)])
@@ -581,23 +602,27 @@ test "replays and checks agree with a model, whatever was noted" (
       :nothing => continue
     }
 
-    _ = game.say("join {names.edge(edge)} {names.edge(partner)} {twist.name}")
+    _ = say(edit game, "join {names.edge(edge)} {names.edge(partner)} {twist.name}")
   }
 
+  notes = notes_of(game)
   var verdicts = List<Text>(), untested = Set.of(List.filled_by(10, edge => Edge(edge)))
   for index, kick in kicks {
     heard = game.play(:kick(kick.on(level)))
-    model = game.expected_replay(index + 1)
-    text = game.say("replay {index + 1}")
-    expect text.starts_with(drawing.draw(game.field.playground, model.path))
-    expect listed_wraps(text) == expected_wraps(game.notes, model.path)
+    model = expected_replay(game, index + 1)
+    text = say(edit game, "replay {index + 1}")
+    expect text.starts_with(drawing.draw(field_of(game).playground, model.path))
+    expect listed_wraps(text) == expected_wraps(notes, model.path)
     expect text.ends_with("\n{heard}\n{model.line}\n{model.verdict}")
     verdicts.push(model.verdict)
     untested = untested.difference(model.through)
   }
 
-  if game.notes_on(untested) != "" { verdicts.push("No kick tests: {game.notes_on(untested)}.") }
-  if not kicks.is_empty() { expect game.say("check") == verdicts.join("\n") }
+  if notes_on(notes, untested) != "" {
+    verdicts.push("No kick tests: {notes_on(notes, untested)}.")
+  }
+
+  if not kicks.is_empty() { expect say(edit game, "check") == verdicts.join("\n") }
 }
 
 // A model of where a practice kick leaves the ball, which takes one step at a time.
@@ -612,15 +637,15 @@ fn expected_end(joins: Joins, kick: Ball) -> Ball {
 
 // Follows a kick, and expects what typing the next one would do. But if some joins that fit the
 // reports would have left the ball rolling another way, it expects a refusal, and returns false.
-fn Game.follows_like_model(edit self, number: Int) -> Bool {
-  kick = @reports[number - 1].kick
-  end = expected_end(@field.secrets().joins, kick)
-  is_shown =
-    deduction.candidates(@field.playground, @reports).all(joins => expected_end(joins, kick) == end)
+fn follows_like_model(edit game: Game, number: Int) -> Bool {
+  kick = reports_of(game)[number - 1].kick
+  end = expected_end(field_of(game).secrets().joins, kick)
+  is_shown = deduction.candidates(field_of(game).playground, reports_of(game))
+    .all(joins => expected_end(joins, kick) == end)
 
-  var typist = copy self
+  var typist = copy game
   expected = if is_shown {
-    typist.say("kick {names.kick(end)}")
+    say(edit typist, "kick {names.kick(end)}")
   } else {
     stop = names.square(end.square)
     """
@@ -629,17 +654,17 @@ fn Game.follows_like_model(edit self, number: Int) -> Bool {
       """
   }
 
-  expect @say("follow {number}") == expected and self == typist
+  expect say(edit game, "follow {number}") == expected and game == typist
   is_shown
 }
 
 // Whether there's a practice kick after which this one can be followed.
-fn Game.can_settle(self, number: Int) -> Bool {
-  for square in @notes.level.squares() {
+fn can_settle(refused: Game, number: Int) -> Bool {
+  for square in field_of(refused).playground.level.squares() {
     for heading in Heading.all {
-      var game = copy self
+      var game = copy refused
       _ = game.play(:kick(Ball { square, heading }))
-      if game.follows_like_model(number) { return true }
+      if follows_like_model(edit game, number) { return true }
     }
   }
 
@@ -653,9 +678,9 @@ test "every first kick on a small field is followed, at once or after one differ
     for heading in Heading.all {
       var game = copy fresh
       _ = game.play(:kick(Ball { square, heading }))
-      if game.follows_like_model(1) { continue }
+      if follows_like_model(edit game, 1) { continue }
       refused += 1
-      expect game.can_settle(1)
+      expect can_settle(game, 1)
     }
   }
 
@@ -675,10 +700,11 @@ test "following agrees with a model, whatever came before" (
   for move in moves {
     match move {
       :kick(kick) => _ = game.play(:kick(kick.on(level)))
-      :follow(at) if not game.reports.is_empty() =>
-        _ = game.follows_like_model(Int(at) % game.reports.size + 1)
-      :follow(_) => expect game.say("follow 1") == follow_advice
-      :join(first, second) => _ = game.say("join {names.edge(first % 6)} {names.edge(second % 6)}")
+      :follow(at) if not reports_of(game).is_empty() =>
+        _ = follows_like_model(edit game, Int(at) % reports_of(game).size + 1)
+      :follow(_) => expect say(edit game, "follow 1") == follow_advice
+      :join(first, second) =>
+        _ = say(edit game, "join {names.edge(first % 6)} {names.edge(second % 6)}")
     }
   }
 }

@@ -24,9 +24,9 @@ test "two fields whose joins differ answer alike, until a kick tells them apart"
       "shoot c3 n",
       "hint",
     ] {
-      expect game.say(line) == other.say(line)
+      expect say(edit game, line) == say(edit other, line)
     }
   }
 
-  expect game.say("kick a1 n") != other.say("kick a1 n")
+  expect say(edit game, "kick a1 n") != say(edit other, "kick a1 n")
 }
