@@ -44,3 +44,5 @@ pub fn AnyKick.on(self, level: Level) -> Ball {
   squares = level.squares()
   Ball { square: squares[@square % squares.size], heading: @heading }
 }
+
+pub type AnyKicks = List<AnyKick> where it.size <= 8
