@@ -2,9 +2,25 @@
 import server/scenarios { CommandResult, run_command }
 import ./drawing
 
+with scenarios
+
 fn with_program(scene: fn()) { scenarios.run(main, autostart: false, scene) }
 
-test "a game goes on past mistakes, and stops reading after the shot" with scenarios {
+// Plays a whole run, and returns what it printed after the opening screen. Moves are separated by
+// "; " or by a new line.
+pub fn session(options: Str, moves: Str) -> Text {
+  var printed = ""
+  with_program(() => {
+    result = run_command(options, input: moves.replace("; ", "\n") + "\n")
+    expect result.exit_code == 0 and result.stderr == ""
+    printed = result.stdout
+  })
+
+  (_, some(rest)) = printed.cut_text("{narration.legend}\n") else panic("it opens with a map")
+  rest.strip_suffix("\n") else panic("it prints whole lines")
+}
+
+test "a game goes on past mistakes, and stops reading after the shot" {
   with_program(() => {
     result = run_command("-l small -f 1", input: "\ndance\r\nkick a1 e\nquit\nkick a2 e\n")
     expect result.exit_code == 0 and result.stderr == ""
@@ -14,7 +30,7 @@ test "a game goes on past mistakes, and stops reading after the shot" with scena
   })
 }
 
-test "the end of the input reveals nothing" with scenarios {
+test "the end of the input reveals nothing" {
   with_program(() => {
     result = run_command("", input: "kick a1 e")
     expect result.exit_code == 0 and result.stdout.contains("Kick 1")
@@ -22,7 +38,7 @@ test "the end of the input reveals nothing" with scenarios {
   })
 }
 
-test "a wrong option exits with 2" with scenarios {
+test "a wrong option exits with 2" {
   with_program(() => {
     for options in ["--level huge", "--field -1", "--field x"] {
       expect run_command(options) is CommandResult { exit_code: 2, stdout: "", .. }
@@ -30,7 +46,7 @@ test "a wrong option exits with 2" with scenarios {
   })
 }
 
-test "a random field's number deals it again" with scenarios {
+test "a random field's number deals it again" {
   with_program(() => {
     first = run_command("", input: "quit\n").stdout
     number = first.lines()[0].strip_prefix("FOOTBALL WITHOUT EDGES: medium field ")
@@ -39,7 +55,7 @@ test "a random field's number deals it again" with scenarios {
   })
 }
 
-test "the options choose the field, and it opens with just the help and the map" with scenarios {
+test "the options choose the field, and it opens with just the help and the map" {
   with_program(() => {
     (level, number) = each((Level.small, u64(1)), (Level.large, u64.max_value()))
     map = drawing.draw(Field.deal(level, number).playground, [])
@@ -55,7 +71,7 @@ test "the options choose the field, and it opens with just the help and the map"
   })
 }
 
-test "blank lines and mistakes cost nothing, and a miss exits with 0" with scenarios {
+test "blank lines and mistakes cost nothing, and a miss exits with 0" {
   with_program(() => {
     clean = run_command("-l small -f 1", input: "shoot f4 n\n")
     expect clean.exit_code == 0 and clean.stdout.contains("No goal")
@@ -70,976 +86,922 @@ test "blank lines and mistakes cost nothing, and a miss exits with 0" with scena
   })
 }
 
-// Plays a whole run, and returns what it printed after the opening screen.
-fn session(options: Str, moves: Str) -> Text {
-  result = run_command(options, input: moves.replace("; ", "\n") + "\n")
-  expect result.exit_code == 0 and result.stderr == ""
-  (_, some(rest)) = result.stdout.cut_text("{narration.legend}\n") else panic("it opens with a map")
-  rest.strip_suffix("\n") else panic("it prints whole lines")
+test "a replay needs the number of a kick that was taken" {
+  moves = """
+    check; replay 1; kick b1 n; kick a2 e; replay 0; replay 3; replay; replay one
+    replay 1 2; REPLAY 2; Check; quit
+    """
+  expect session("--level small --field 1", moves) == """
+    You haven't taken a practice kick yet.
+    Give the number of a kick that you've taken, as in: replay 1
+    Kick 1, b1 n: passes nobody, and stops at c4.
+    Kick 2, a2 e: passes nobody, and stops at b3.
+    Give the number of a kick that you've taken, as in: replay 1
+    Give the number of a kick that you've taken, as in: replay 1
+    Give the number of a kick that you've taken, as in: replay 1
+    Give the number of a kick that you've taken, as in: replay 1
+    Give the number of a kick that you've taken, as in: replay 1
+                    red            blue
+               a   b   c   d   e   f   g   h
+             o═══════════════o═══════════════o
+          1  ║NED  ·   ·  [G]  ·  Fay  ·  Sue║
+             ║                               ║
+          2  ║ →───→───→───→───→──(→)─(→)──→ ║
+     teal    ║                               ║  green
+          3  ║ ·   ·   ·  Ben  ·  OLI Cal  · ║
+             ║                               ║
+          4  ║IVY  ·   ·  Max  ·  ( ) ( )  · ║
+             o═══════════════o═══════════════o
+                   pink            gold
+    Kick 2, a2 e: passes nobody, and stops at b3.
+    By your joins: passes nobody, and reaches green with 2 squares to go.
+    Kick 2 is open at green. Still to pass: nobody.
+    Kick 1 is open at red. Still to pass: nobody.
+    Kick 2 is open at green. Still to pass: nobody.
+                    red            blue
+               a   b   c   d   e   f   g   h
+             o═══════════2═══o═══1═══════════o
+          1  ║NED  ·   ·  [G]  ↙  Fay  ·  Sue║
+             ║               /               ║
+          2  ║ ·   ·   ·   ↙   ·  ( ) ( )  · ║
+     teal    ║           /                   ║  green
+          3  ║ ·   ·   ↙  Ben  ·  OLI Cal  · ║
+             ║       /                       ║
+          4  ║IVY  ↙   ·  Max  ·  (↙) ( )  · ║
+             o═══2═══════════o═══1═══════════o
+                   pink            gold
+      1  out by gold from f4, in by blue at e1 sw
+      2  out by pink from b4, in by red at d1 se (mirrored)
+
+    This shot would have scored: f4 sw.
+
+    The joins were:
+      red and pink, mirrored     (not noted)
+      blue and gold, plain       (not noted)
+      green and teal, mirrored   (not noted)
+
+    Your practice kicks went through:
+      Kick 1, b1 n: red to pink, red to pink, red to pink
+      Kick 2, a2 e: green to teal
+    """
 }
 
-test "a replay needs the number of a kick that was taken" with scenarios {
-  with_program(() => {
-    moves = """
-      check; replay 1; kick b1 n; kick a2 e; replay 0; replay 3; replay; replay one
-      replay 1 2; REPLAY 2; Check; quit
-      """
-    expect session("--level small --field 1", moves) == """
-      You haven't taken a practice kick yet.
-      Give the number of a kick that you've taken, as in: replay 1
-      Kick 1, b1 n: passes nobody, and stops at c4.
-      Kick 2, a2 e: passes nobody, and stops at b3.
-      Give the number of a kick that you've taken, as in: replay 1
-      Give the number of a kick that you've taken, as in: replay 1
-      Give the number of a kick that you've taken, as in: replay 1
-      Give the number of a kick that you've taken, as in: replay 1
-      Give the number of a kick that you've taken, as in: replay 1
-                      red            blue
-                 a   b   c   d   e   f   g   h
-               o═══════════════o═══════════════o
-            1  ║NED  ·   ·  [G]  ·  Fay  ·  Sue║
-               ║                               ║
-            2  ║ →───→───→───→───→──(→)─(→)──→ ║
-       teal    ║                               ║  green
-            3  ║ ·   ·   ·  Ben  ·  OLI Cal  · ║
-               ║                               ║
-            4  ║IVY  ·   ·  Max  ·  ( ) ( )  · ║
-               o═══════════════o═══════════════o
-                     pink            gold
-      Kick 2, a2 e: passes nobody, and stops at b3.
-      By your joins: passes nobody, and reaches green with 2 squares to go.
-      Kick 2 is open at green. Still to pass: nobody.
-      Kick 1 is open at red. Still to pass: nobody.
-      Kick 2 is open at green. Still to pass: nobody.
-                      red            blue
-                 a   b   c   d   e   f   g   h
-               o═══════════2═══o═══1═══════════o
-            1  ║NED  ·   ·  [G]  ↙  Fay  ·  Sue║
-               ║               /               ║
-            2  ║ ·   ·   ·   ↙   ·  ( ) ( )  · ║
-       teal    ║           /                   ║  green
-            3  ║ ·   ·   ↙  Ben  ·  OLI Cal  · ║
-               ║       /                       ║
-            4  ║IVY  ↙   ·  Max  ·  (↙) ( )  · ║
-               o═══2═══════════o═══1═══════════o
-                     pink            gold
-        1  out by gold from f4, in by blue at e1 sw
-        2  out by pink from b4, in by red at d1 se (mirrored)
-
-      This shot would have scored: f4 sw.
-
-      The joins were:
-        red and pink, mirrored     (not noted)
-        blue and gold, plain       (not noted)
-        green and teal, mirrored   (not noted)
-
-      Your practice kicks went through:
-        Kick 1, b1 n: red to pink, red to pink, red to pink
-        Kick 2, a2 e: green to teal
-      """
-  })
+test "a replay is open, then clashes, and then fits as a note is corrected" {
+  moves = """
+    kick b1 n; replay 1; join red pink; replay 1; hint; join red pink mirrored; replay 1
+    join blue gold; check
+    """
+  expect session("--level small --field 1", moves) == """
+    Kick 1, b1 n: passes nobody, and stops at c4.
+                    red            blue
+               a   b   c   d   e   f   g   h
+             o═══════════════o═══════════════o
+          1  ║NED  ↑   ·  [G]  ·  Fay  ·  Sue║
+             ║                               ║
+          2  ║ ·   ·   ·   ·   ·  ( ) ( )  · ║
+     teal    ║                               ║  green
+          3  ║ ·   ·   ·  Ben  ·  OLI Cal  · ║
+             ║                               ║
+          4  ║IVY  ·   ·  Max  ·  ( ) ( )  · ║
+             o═══════════════o═══════════════o
+                   pink            gold
+    Kick 1, b1 n: passes nobody, and stops at c4.
+    By your joins: passes nobody, and reaches red with 9 squares to go.
+    Kick 1 is open at red. Still to pass: nobody.
+    Your joins: red and pink, plain.
+                    red            blue
+               a   b   c   d   e   f   g   h
+             o═════*═════════o═══════════════o
+          1  ║NED  ↑   ·  [G]  ·  Fay  ·  Sue║
+             ║     │                         ║
+          2  ║ ·   ↑   ·   ·   ·  ( ) ( )  · ║
+     teal    ║     │                         ║  green
+          3  ║ ·   ↑   ·  Ben  ·  OLI Cal  · ║
+             ║     │                         ║
+          4  ║IVY  ↑   ·  Max  ·  ( ) ( )  · ║
+             o═════*═════════o═══════════════o
+                   pink            gold
+      1  out by red from b1, in by pink at b4 n
+      2  out by red from b1, in by pink at b4 n
+      3  out by red from b1, in by pink at b4 n
+    Kick 1, b1 n: passes nobody, and stops at c4.
+    By your joins: passes nobody, and stops at b4.
+    Kick 1 clashes. At least one of these is wrong: red and pink, plain.
+    Coach: Kick 1 rules out red and pink, plain. Try: unjoin red
+    Your joins: red and pink, mirrored.
+                    red            blue
+               a   b   c   d   e   f   g   h
+             o═════*═══2═════o═══════════════o
+          1  ║NED  ↑   ↑  [G]  ·  Fay  ·  Sue║
+             ║     │   │                     ║
+          2  ║ ·   ↑   ↑   ·   ·  ( ) ( )  · ║
+     teal    ║     │   │                     ║  green
+          3  ║ ·   ↑   ↑  Ben  ·  OLI Cal  · ║
+             ║     │   │                     ║
+          4  ║IVY  ↑   ↑  Max  ·  ( ) ( )  · ║
+             o═════2═══*═════o═══════════════o
+                   pink            gold
+      1  out by red from b1, in by pink at c4 n (mirrored)
+      2  out by red from c1, in by pink at b4 n (mirrored)
+      3  out by red from b1, in by pink at c4 n (mirrored)
+    Kick 1, b1 n: passes nobody, and stops at c4.
+    By your joins: passes nobody, and stops at c4.
+    Kick 1 fits your joins.
+    Your joins: red and pink, mirrored; blue and gold, plain.
+    Kick 1 fits your joins.
+    No kick tests: blue and gold, plain.
+    """
 }
 
-test "a replay is open, then clashes, and then fits as a note is corrected" with scenarios {
-  with_program(() => {
-    moves = """
-      kick b1 n; replay 1; join red pink; replay 1; hint; join red pink mirrored; replay 1
-      join blue gold; check
-      """
-    expect session("--level small --field 1", moves) == """
-      Kick 1, b1 n: passes nobody, and stops at c4.
-                      red            blue
-                 a   b   c   d   e   f   g   h
-               o═══════════════o═══════════════o
-            1  ║NED  ↑   ·  [G]  ·  Fay  ·  Sue║
-               ║                               ║
-            2  ║ ·   ·   ·   ·   ·  ( ) ( )  · ║
-       teal    ║                               ║  green
-            3  ║ ·   ·   ·  Ben  ·  OLI Cal  · ║
-               ║                               ║
-            4  ║IVY  ·   ·  Max  ·  ( ) ( )  · ║
-               o═══════════════o═══════════════o
-                     pink            gold
-      Kick 1, b1 n: passes nobody, and stops at c4.
-      By your joins: passes nobody, and reaches red with 9 squares to go.
-      Kick 1 is open at red. Still to pass: nobody.
-      Your joins: red and pink, plain.
-                      red            blue
-                 a   b   c   d   e   f   g   h
-               o═════*═════════o═══════════════o
-            1  ║NED  ↑   ·  [G]  ·  Fay  ·  Sue║
-               ║     │                         ║
-            2  ║ ·   ↑   ·   ·   ·  ( ) ( )  · ║
-       teal    ║     │                         ║  green
-            3  ║ ·   ↑   ·  Ben  ·  OLI Cal  · ║
-               ║     │                         ║
-            4  ║IVY  ↑   ·  Max  ·  ( ) ( )  · ║
-               o═════*═════════o═══════════════o
-                     pink            gold
-        1  out by red from b1, in by pink at b4 n
-        2  out by red from b1, in by pink at b4 n
-        3  out by red from b1, in by pink at b4 n
-      Kick 1, b1 n: passes nobody, and stops at c4.
-      By your joins: passes nobody, and stops at b4.
-      Kick 1 clashes. At least one of these is wrong: red and pink, plain.
-      Coach: Kick 1 rules out red and pink, plain. Try: unjoin red
-      Your joins: red and pink, mirrored.
-                      red            blue
-                 a   b   c   d   e   f   g   h
-               o═════*═══2═════o═══════════════o
-            1  ║NED  ↑   ↑  [G]  ·  Fay  ·  Sue║
-               ║     │   │                     ║
-            2  ║ ·   ↑   ↑   ·   ·  ( ) ( )  · ║
-       teal    ║     │   │                     ║  green
-            3  ║ ·   ↑   ↑  Ben  ·  OLI Cal  · ║
-               ║     │   │                     ║
-            4  ║IVY  ↑   ↑  Max  ·  ( ) ( )  · ║
-               o═════2═══*═════o═══════════════o
-                     pink            gold
-        1  out by red from b1, in by pink at c4 n (mirrored)
-        2  out by red from c1, in by pink at b4 n (mirrored)
-        3  out by red from b1, in by pink at c4 n (mirrored)
-      Kick 1, b1 n: passes nobody, and stops at c4.
-      By your joins: passes nobody, and stops at c4.
-      Kick 1 fits your joins.
-      Your joins: red and pink, mirrored; blue and gold, plain.
-      Kick 1 fits your joins.
-      No kick tests: blue and gold, plain.
-      """
-  })
+test "a clash blames only the notes before a child out of turn" {
+  moves = """
+    kick c1 n; kick c2 n; join red plum; replay 1; join blue gold; replay 1
+    join green teal; join pink lime mirrored; replay 1; check; join red green; replay 2
+    check
+    """
+  expect session("--level medium --field 7", moves) == """
+    Kick 1, c1 n: passes Dot, Gus, MAX, JON, Gus, and stops at a3.
+    Kick 2, c2 n: passes Dot, Gus, MAX, JON, Gus, and stops at g8.
+    Your joins: red and plum, plain.
+                    red            blue
+               a   b   c   d   e   f   g   h
+             o═════════1═════o═══════════════o
+          1  ║Ben  ·   ↑  TOM  ·  Sue  ·  Leo║
+             ║                               ║
+          2  ║Oli Cal  ·  Hal  ·   ·   ·   · ║
+     lime    ║                               ║  green
+          3  ║ ·   ·   ·   ·  ( )  ·  MAX [G]║
+             ║                               ║
+          4  ║ ·   ·   ·   ·   ·  ( )  ·  FAY║
+             o                               o
+          5  ║ ·   ·   ·  Ann  ·   ·   ·   · ║
+             ║                               ║
+          6  ║ ·   ·  ( )  ·   ·   ·  JON  · ║
+     plum    ║                               ║  gold
+          7  1 →───→───→───→───→──Dot─Gus─(→)║
+             ║                               ║
+          8  ║ ·  UMA  ·   ·   ·   ·   ·   · ║
+             o═══════════════o═══════════════o
+                   teal            pink
+      1  out by red from c1, in by plum at a7 e
+    Kick 1, c1 n: passes Dot, Gus, MAX, JON, Gus, and stops at a3.
+    By your joins: passes Dot, Gus, and reaches gold with 9 squares to go.
+    Kick 1 is open at gold. Still to pass: MAX, JON, Gus.
+    Your joins: red and plum, plain; blue and gold, plain.
+                    red            blue
+               a   b   c   d   e   f   g   h
+             o═════════1═════o═════2═════════o
+          1  ║Ben  ·   ↑  TOM  ·  Sue  ·  Leo║
+             ║                     │         ║
+          2  ║Oli Cal  ·  Hal  ·   ↓   ·   · ║
+     lime    ║                     │         ║  green
+          3  ║ ·   ·   ·   ·  ( )  ↓  MAX [G]║
+             ║                     │         ║
+          4  ║ ·   ·   ·   ·   ·  (↓)  ·  FAY║
+             o                     │         o
+          5  ║ ·   ·   ·  Ann  ·   ↓   ·   · ║
+             ║                     │         ║
+          6  ║ ·   ·  ( )  ·   ·   ↓  JON  · ║
+     plum    ║                     │         ║  gold
+          7  1 →───→───→───→───→──Dot─Gus─(→)2
+             ║                     │         ║
+          8  ║ ·  UMA  ·   ·   ·   ↓   ·   · ║
+             o═══════════════o═══════════════o
+                   teal            pink
+      1  out by red from c1, in by plum at a7 e
+      2  out by gold from h7, in by blue at f1 s
+    Kick 1, c1 n: passes Dot, Gus, MAX, JON, Gus, and stops at a3.
+    By your joins: passes Dot, Gus, Sue, Dot, and reaches pink with 1 square to go.
+    Kick 1 clashes. At least one of these is wrong: red and plum, plain; blue and gold, plain.
+    Your joins: red and plum, plain; blue and gold, plain; green and teal, plain.
+    Your joins: red and plum, plain; blue and gold, plain; green and teal, plain; pink and lime, mirrored.
+                    red            blue
+               a   b   c   d   e   f   g   h
+             o═════════1═════o═════2═════════o
+          1  ║Ben  ·   ↑  TOM  ·  Sue  ·  Leo║
+             ║                     │         ║
+          2  3Oli Cal  ·  Hal  ·   ↓   ·   · ║
+     lime    ║                     │         ║  green
+          3  ║ ·   ·   ·   ·  ( )  ↓  MAX [G]║
+             ║                     │         ║
+          4  ║ ·   ·   ·   ·   ·  (↓)  ·  FAY║
+             o                     │         o
+          5  ║ ·   ·   ·  Ann  ·   ↓   ·   · ║
+             ║                     │         ║
+          6  ║ ·   ·  ( )  ·   ·   ↓  JON  · ║
+     plum    ║                     │         ║  gold
+          7  1 →───→───→───→───→──Dot─Gus─(→)2
+             ║                     │         ║
+          8  ║ ·  UMA  ·   ·   ·   ↓   ·   · ║
+             o═══════════════o═════3═════════o
+                   teal            pink
+      1  out by red from c1, in by plum at a7 e
+      2  out by gold from h7, in by blue at f1 s
+      3  out by pink from f8, in by lime at a2 e (mirrored)
+    Kick 1, c1 n: passes Dot, Gus, MAX, JON, Gus, and stops at a3.
+    By your joins: passes Dot, Gus, Sue, Dot, Oli, and stops at a2.
+    Kick 1 clashes. At least one of these is wrong: red and plum, plain; blue and gold, plain.
+    Kick 1 clashes. At least one of these is wrong: red and plum, plain; blue and gold, plain.
+    Kick 2 clashes. At least one of these is wrong: red and plum, plain; blue and gold, plain.
+    No kick tests: green and teal, plain.
+    Your joins: red and green, plain; blue and gold, plain; pink and lime, mirrored.
+                    red            blue
+               a   b   c   d   e   f   g   h
+             o═════════1═════o═══════════════o
+          1  ║Ben  ·   ↑  TOM  ·  Sue  ·  Leo║
+             ║         │           │         ║
+          2  2Oli─Cal──+──Hal──←───+───←───← 1
+     lime    ║                     │         ║  green
+          3  ║ ·   ·   ·   ·  ( )  ↑  MAX [G]║
+             ║                     │         ║
+          4  ║ ·   ·   ·   ·   ·  (↑)  ·  FAY║
+             o                     │         o
+          5  ║ ·   ·   ·  Ann  ·   ↑   ·   · ║
+             ║                     │         ║
+          6  ║ ·   ·  ( )  ·   ·   ↑  JON  · ║
+     plum    ║                     │         ║  gold
+          7  ║ ·   ·   ·   ·   ·  Dot Gus ( )║
+             ║                     │         ║
+          8  ║ ·  UMA  ·   ·   ·   ↑   ·   · ║
+             o═══════════════o═════2═════════o
+                   teal            pink
+      1  out by red from c1, in by green at h2 w
+      2  out by lime from a2, in by pink at f8 n (mirrored)
+    Kick 2, c2 n: passes Dot, Gus, MAX, JON, Gus, and stops at g8.
+    By your joins: passes Hal, Cal, Oli, Dot, Sue, and stops at f1.
+    Kick 2 clashes. At least one of these is wrong: red and green, plain.
+    Kick 1 clashes. At least one of these is wrong: red and green, plain.
+    Kick 2 clashes. At least one of these is wrong: red and green, plain.
+    """
 }
 
-test "a clash blames only the notes before a child out of turn" with scenarios {
-  with_program(() => {
-    moves = """
-      kick c1 n; kick c2 n; join red plum; replay 1; join blue gold; replay 1
-      join green teal; join pink lime mirrored; replay 1; check; join red green; replay 2
-      check
-      """
-    expect session("--level medium --field 7", moves) == """
-      Kick 1, c1 n: passes Dot, Gus, MAX, JON, Gus, and stops at a3.
-      Kick 2, c2 n: passes Dot, Gus, MAX, JON, Gus, and stops at g8.
-      Your joins: red and plum, plain.
-                      red            blue
-                 a   b   c   d   e   f   g   h
-               o═════════1═════o═══════════════o
-            1  ║Ben  ·   ↑  TOM  ·  Sue  ·  Leo║
-               ║                               ║
-            2  ║Oli Cal  ·  Hal  ·   ·   ·   · ║
-       lime    ║                               ║  green
-            3  ║ ·   ·   ·   ·  ( )  ·  MAX [G]║
-               ║                               ║
-            4  ║ ·   ·   ·   ·   ·  ( )  ·  FAY║
-               o                               o
-            5  ║ ·   ·   ·  Ann  ·   ·   ·   · ║
-               ║                               ║
-            6  ║ ·   ·  ( )  ·   ·   ·  JON  · ║
-       plum    ║                               ║  gold
-            7  1 →───→───→───→───→──Dot─Gus─(→)║
-               ║                               ║
-            8  ║ ·  UMA  ·   ·   ·   ·   ·   · ║
-               o═══════════════o═══════════════o
-                     teal            pink
-        1  out by red from c1, in by plum at a7 e
-      Kick 1, c1 n: passes Dot, Gus, MAX, JON, Gus, and stops at a3.
-      By your joins: passes Dot, Gus, and reaches gold with 9 squares to go.
-      Kick 1 is open at gold. Still to pass: MAX, JON, Gus.
-      Your joins: red and plum, plain; blue and gold, plain.
-                      red            blue
-                 a   b   c   d   e   f   g   h
-               o═════════1═════o═════2═════════o
-            1  ║Ben  ·   ↑  TOM  ·  Sue  ·  Leo║
-               ║                     │         ║
-            2  ║Oli Cal  ·  Hal  ·   ↓   ·   · ║
-       lime    ║                     │         ║  green
-            3  ║ ·   ·   ·   ·  ( )  ↓  MAX [G]║
-               ║                     │         ║
-            4  ║ ·   ·   ·   ·   ·  (↓)  ·  FAY║
-               o                     │         o
-            5  ║ ·   ·   ·  Ann  ·   ↓   ·   · ║
-               ║                     │         ║
-            6  ║ ·   ·  ( )  ·   ·   ↓  JON  · ║
-       plum    ║                     │         ║  gold
-            7  1 →───→───→───→───→──Dot─Gus─(→)2
-               ║                     │         ║
-            8  ║ ·  UMA  ·   ·   ·   ↓   ·   · ║
-               o═══════════════o═══════════════o
-                     teal            pink
-        1  out by red from c1, in by plum at a7 e
-        2  out by gold from h7, in by blue at f1 s
-      Kick 1, c1 n: passes Dot, Gus, MAX, JON, Gus, and stops at a3.
-      By your joins: passes Dot, Gus, Sue, Dot, and reaches pink with 1 square to go.
-      Kick 1 clashes. At least one of these is wrong: red and plum, plain; blue and gold, plain.
-      Your joins: red and plum, plain; blue and gold, plain; green and teal, plain.
-      Your joins: red and plum, plain; blue and gold, plain; green and teal, plain; pink and lime, mirrored.
-                      red            blue
-                 a   b   c   d   e   f   g   h
-               o═════════1═════o═════2═════════o
-            1  ║Ben  ·   ↑  TOM  ·  Sue  ·  Leo║
-               ║                     │         ║
-            2  3Oli Cal  ·  Hal  ·   ↓   ·   · ║
-       lime    ║                     │         ║  green
-            3  ║ ·   ·   ·   ·  ( )  ↓  MAX [G]║
-               ║                     │         ║
-            4  ║ ·   ·   ·   ·   ·  (↓)  ·  FAY║
-               o                     │         o
-            5  ║ ·   ·   ·  Ann  ·   ↓   ·   · ║
-               ║                     │         ║
-            6  ║ ·   ·  ( )  ·   ·   ↓  JON  · ║
-       plum    ║                     │         ║  gold
-            7  1 →───→───→───→───→──Dot─Gus─(→)2
-               ║                     │         ║
-            8  ║ ·  UMA  ·   ·   ·   ↓   ·   · ║
-               o═══════════════o═════3═════════o
-                     teal            pink
-        1  out by red from c1, in by plum at a7 e
-        2  out by gold from h7, in by blue at f1 s
-        3  out by pink from f8, in by lime at a2 e (mirrored)
-      Kick 1, c1 n: passes Dot, Gus, MAX, JON, Gus, and stops at a3.
-      By your joins: passes Dot, Gus, Sue, Dot, Oli, and stops at a2.
-      Kick 1 clashes. At least one of these is wrong: red and plum, plain; blue and gold, plain.
-      Kick 1 clashes. At least one of these is wrong: red and plum, plain; blue and gold, plain.
-      Kick 2 clashes. At least one of these is wrong: red and plum, plain; blue and gold, plain.
-      No kick tests: green and teal, plain.
-      Your joins: red and green, plain; blue and gold, plain; pink and lime, mirrored.
-                      red            blue
-                 a   b   c   d   e   f   g   h
-               o═════════1═════o═══════════════o
-            1  ║Ben  ·   ↑  TOM  ·  Sue  ·  Leo║
-               ║         │           │         ║
-            2  2Oli─Cal──+──Hal──←───+───←───← 1
-       lime    ║                     │         ║  green
-            3  ║ ·   ·   ·   ·  ( )  ↑  MAX [G]║
-               ║                     │         ║
-            4  ║ ·   ·   ·   ·   ·  (↑)  ·  FAY║
-               o                     │         o
-            5  ║ ·   ·   ·  Ann  ·   ↑   ·   · ║
-               ║                     │         ║
-            6  ║ ·   ·  ( )  ·   ·   ↑  JON  · ║
-       plum    ║                     │         ║  gold
-            7  ║ ·   ·   ·   ·   ·  Dot Gus ( )║
-               ║                     │         ║
-            8  ║ ·  UMA  ·   ·   ·   ↑   ·   · ║
-               o═══════════════o═════2═════════o
-                     teal            pink
-        1  out by red from c1, in by green at h2 w
-        2  out by lime from a2, in by pink at f8 n (mirrored)
-      Kick 2, c2 n: passes Dot, Gus, MAX, JON, Gus, and stops at g8.
-      By your joins: passes Hal, Cal, Oli, Dot, Sue, and stops at f1.
-      Kick 2 clashes. At least one of these is wrong: red and green, plain.
-      Kick 1 clashes. At least one of these is wrong: red and green, plain.
-      Kick 2 clashes. At least one of these is wrong: red and green, plain.
-      """
-  })
+test "the coach names just the kicks that it needs" {
+  moves = "hint; kick g4 n; kick h5 n; kick b2 n; kick e1 e; hint; join red plum; hint; check"
+  expect session("--level medium --field 10", moves) == """
+    Coach: No shot is sure to score yet. Try: kick h8 e
+    Kick 1, g4 n: passes PIP, Max, Kim, Leo, Oli, and stops at c6.
+    Kick 2, h5 n: passes CAL, Ben, CAL, Uma, HAL, Gus, and stops at d5.
+    Kick 3, b2 n: passes Ann, and stops at h2.
+    Kick 4, e1 e: passes Ben, PIP, Leo, and stops at d3.
+    Coach: Kicks 1 and 3 leave red only one choice. Try: join red plum mirrored
+    Your joins: red and plum, plain.
+    Coach: Kick 3 rules out red and plum, plain. Try: unjoin red
+    Kick 1 is open at blue. Still to pass: PIP, Max, Kim, Leo, Oli.
+    Kick 2 is open at blue. Still to pass: CAL, Uma, HAL, Gus.
+    Kick 3 clashes. At least one of these is wrong: red and plum, plain.
+    Kick 4 is open at green. Still to pass: PIP, Leo.
+    """
 }
 
-test "the coach names just the kicks that it needs" with scenarios {
-  with_program(() => {
-    moves = "hint; kick g4 n; kick h5 n; kick b2 n; kick e1 e; hint; join red plum; hint; check"
-    expect session("--level medium --field 10", moves) == """
-      Coach: No shot is sure to score yet. Try: kick h8 e
-      Kick 1, g4 n: passes PIP, Max, Kim, Leo, Oli, and stops at c6.
-      Kick 2, h5 n: passes CAL, Ben, CAL, Uma, HAL, Gus, and stops at d5.
-      Kick 3, b2 n: passes Ann, and stops at h2.
-      Kick 4, e1 e: passes Ben, PIP, Leo, and stops at d3.
-      Coach: Kicks 1 and 3 leave red only one choice. Try: join red plum mirrored
-      Your joins: red and plum, plain.
-      Coach: Kick 3 rules out red and plum, plain. Try: unjoin red
-      Kick 1 is open at blue. Still to pass: PIP, Max, Kim, Leo, Oli.
-      Kick 2 is open at blue. Still to pass: CAL, Uma, HAL, Gus.
-      Kick 3 clashes. At least one of these is wrong: red and plum, plain.
-      Kick 4 is open at green. Still to pass: PIP, Leo.
-      """
-  })
+test "the coach names three kicks, and giving up shows where each went" {
+  moves = "kick b7 s; kick e7 e; kick d6 n; kick d5 e; hint; quit"
+  expect session("--level medium --field 6", moves) == """
+    Kick 1, b7 s: passes KIM, Jon, Ben, SUE, and stops at g8.
+    Kick 2, e7 e: passes Eve, Oli, and stops at c3.
+    Kick 3, d6 n: passes DOT, Ivy, and stops at h5.
+    Kick 4, d5 e: passes Ivy, Eve, and stops at d1.
+    Coach: Kicks 1, 2 and 3 leave red only one choice. Try: join red plum mirrored
+                    red            blue
+               a   b   c   d   e   f   g   h
+             o═══════════════o═════════════2═o
+          1  1 →───→───→───→───→───→───→───+ 2
+             ║                             │ ║
+          2  ║KIM ( ) Jon  ·  Ben  ·  ( )  ↓ ║
+     lime    ║                             │ ║  green
+          3  ║ ·   ·  Oli  ·   ·   ·   ·  Eve║
+             ║                             │ ║
+          4  ║ ·  NED  ·  DOT  ·   ·   ·   ↓ ║
+             o                             │ o
+          5  ║ ·   ·  [G]──←───←───←───←───+ 3
+             ║                             │ ║
+          6  ║ ·  Max  ·   ·   ·   ·   ·  Ivy║
+     plum    ║                             │ ║  gold
+          7  ║ ·   ·  Fay  ·  UMA  ·  ( )  ↓ ║
+             ║                             │ ║
+          8  ║(↓)  ·   ·  Raj Tom  ·  SUE  ↓ ║
+             o═1═════════════o═════════════3═o
+                   teal            pink
+      1  out by teal from a8, in by lime at a1 e (mirrored)
+      2  out by green from h1, in by blue at h1 s
+      3  out by pink from h8, in by gold at h5 w (mirrored)
+
+    This shot would have scored: a8 s.
+
+    The joins were:
+      red and plum, mirrored     (not noted)
+      blue and green, plain      (not noted)
+      gold and pink, mirrored    (not noted)
+      teal and lime, mirrored    (not noted)
+
+    Your practice kicks went through:
+      Kick 1, b7 s: teal to lime, green to blue
+      Kick 2, e7 e: gold to pink, blue to green
+      Kick 3, d6 n: red to plum, gold to pink
+      Kick 4, d5 e: gold to pink, blue to green
+    """
 }
 
-test "the coach names three kicks, and giving up shows where each went" with scenarios {
-  with_program(() => {
-    moves = "kick b7 s; kick e7 e; kick d6 n; kick d5 e; hint; quit"
-    expect session("--level medium --field 6", moves) == """
-      Kick 1, b7 s: passes KIM, Jon, Ben, SUE, and stops at g8.
-      Kick 2, e7 e: passes Eve, Oli, and stops at c3.
-      Kick 3, d6 n: passes DOT, Ivy, and stops at h5.
-      Kick 4, d5 e: passes Ivy, Eve, and stops at d1.
-      Coach: Kicks 1, 2 and 3 leave red only one choice. Try: join red plum mirrored
-                      red            blue
-                 a   b   c   d   e   f   g   h
-               o═══════════════o═════════════2═o
-            1  1 →───→───→───→───→───→───→───+ 2
-               ║                             │ ║
-            2  ║KIM ( ) Jon  ·  Ben  ·  ( )  ↓ ║
-       lime    ║                             │ ║  green
-            3  ║ ·   ·  Oli  ·   ·   ·   ·  Eve║
-               ║                             │ ║
-            4  ║ ·  NED  ·  DOT  ·   ·   ·   ↓ ║
-               o                             │ o
-            5  ║ ·   ·  [G]──←───←───←───←───+ 3
-               ║                             │ ║
-            6  ║ ·  Max  ·   ·   ·   ·   ·  Ivy║
-       plum    ║                             │ ║  gold
-            7  ║ ·   ·  Fay  ·  UMA  ·  ( )  ↓ ║
-               ║                             │ ║
-            8  ║(↓)  ·   ·  Raj Tom  ·  SUE  ↓ ║
-               o═1═════════════o═════════════3═o
-                     teal            pink
-        1  out by teal from a8, in by lime at a1 e (mirrored)
-        2  out by green from h1, in by blue at h1 s
-        3  out by pink from h8, in by gold at h5 w (mirrored)
-
-      This shot would have scored: a8 s.
-
-      The joins were:
-        red and plum, mirrored     (not noted)
-        blue and green, plain      (not noted)
-        gold and pink, mirrored    (not noted)
-        teal and lime, mirrored    (not noted)
-
-      Your practice kicks went through:
-        Kick 1, b7 s: teal to lime, green to blue
-        Kick 2, e7 e: gold to pink, blue to green
-        Kick 3, d6 n: red to plum, gold to pink
-        Kick 4, d5 e: gold to pink, blue to green
-      """
-  })
+test "a diagonal kick is replayed on a large field" {
+  moves = """
+    kick b1 se; join red gold; join blue plum mirrored; join green teal; join pink lime
+    join rust navy; replay 1; check; unjoin blue; check
+    """
+  expect session("--level large --field 3", moves) == """
+    Kick 1, b1 se: passes Eve, Ann, FAY, and stops at c6.
+    Your joins: red and gold, plain.
+    Your joins: red and gold, plain; blue and plum, mirrored.
+    Your joins: red and gold, plain; blue and plum, mirrored; green and teal, plain.
+    Your joins: red and gold, plain; blue and plum, mirrored; green and teal, plain; pink and lime, plain.
+    Your joins: red and gold, plain; blue and plum, mirrored; green and teal, plain; pink and lime, plain; rust and navy, plain.
+                    red            blue            green
+               a   b   c   d   e   f   g   h   i   j   k   l
+             o═══2═══════════o═══════════4═══o═══1═══════════o
+          1  ║ ↙   ↘  Hal ( )  ·   ·   ↗   ·   ·   ↘   ·   · ║
+             3       \\               /               \\       ║
+          2  ║ ·   ·   ↘   ·  Jon [G]  ·  Cal UMA  ·   ↘  KIM║
+     navy    ║           \\       /                       \\   ║  gold
+          3  ║ ·   ·  ( )  ↘   ↗   ·  Pip Oli ( )  ·   ·   ↘ ║
+             ║               X                               2
+          4  ║ ·   ·   ·   ↗   ↘   ·  GUS  ·  Sue  ·   ·   · ║
+             o           /       \\                           o
+          5  ║ ·   ·  FAY  ·   ·   ↘   ·   ·   ·   ·   ·   · ║
+             ║       /               \\                       ║
+          6  ║ ·  Ann  ↖  Ned  ·   ·   ↘   ·  DOT Ivy BEN  · ║
+     rust    ║   /       \\               \\                   ║  pink
+          7  ║ ↗   ·  Max  ↖   ·   ·  LEO  ↘   ·   ·   ·  Raj║
+             3               \\               \\               ║
+          8  ║ ·  ( )  ·   ·   ↖   ·   ·   ·  Eve Tom  ·   · ║
+             o═══════════════o═══4═══════════o═══1═══════════o
+                   lime            plum            teal
+      1  out by teal from i8, in by green at j1 se
+      2  out by gold from l3, in by red at a1 sw
+      3  out by navy from a1, in by rust at a7 ne
+      4  out by blue from g1, in by plum at e8 nw (mirrored)
+    Kick 1, b1 se: passes Eve, Ann, FAY, and stops at c6.
+    By your joins: passes Eve, Ann, FAY, and stops at c6.
+    Kick 1 fits your joins.
+    Kick 1 fits your joins.
+    No kick tests: pink and lime, plain.
+    Your joins: red and gold, plain; green and teal, plain; pink and lime, plain; rust and navy, plain.
+    Kick 1 is open at blue. Still to pass: nobody.
+    No kick tests: pink and lime, plain.
+    """
 }
 
-test "a diagonal kick is replayed on a large field" with scenarios {
-  with_program(() => {
-    moves = """
-      kick b1 se; join red gold; join blue plum mirrored; join green teal; join pink lime
-      join rust navy; replay 1; check; unjoin blue; check
-      """
-    expect session("--level large --field 3", moves) == """
-      Kick 1, b1 se: passes Eve, Ann, FAY, and stops at c6.
-      Your joins: red and gold, plain.
-      Your joins: red and gold, plain; blue and plum, mirrored.
-      Your joins: red and gold, plain; blue and plum, mirrored; green and teal, plain.
-      Your joins: red and gold, plain; blue and plum, mirrored; green and teal, plain; pink and lime, plain.
-      Your joins: red and gold, plain; blue and plum, mirrored; green and teal, plain; pink and lime, plain; rust and navy, plain.
-                      red            blue            green
-                 a   b   c   d   e   f   g   h   i   j   k   l
-               o═══2═══════════o═══════════4═══o═══1═══════════o
-            1  ║ ↙   ↘  Hal ( )  ·   ·   ↗   ·   ·   ↘   ·   · ║
-               3       \\               /               \\       ║
-            2  ║ ·   ·   ↘   ·  Jon [G]  ·  Cal UMA  ·   ↘  KIM║
-       navy    ║           \\       /                       \\   ║  gold
-            3  ║ ·   ·  ( )  ↘   ↗   ·  Pip Oli ( )  ·   ·   ↘ ║
-               ║               X                               2
-            4  ║ ·   ·   ·   ↗   ↘   ·  GUS  ·  Sue  ·   ·   · ║
-               o           /       \\                           o
-            5  ║ ·   ·  FAY  ·   ·   ↘   ·   ·   ·   ·   ·   · ║
-               ║       /               \\                       ║
-            6  ║ ·  Ann  ↖  Ned  ·   ·   ↘   ·  DOT Ivy BEN  · ║
-       rust    ║   /       \\               \\                   ║  pink
-            7  ║ ↗   ·  Max  ↖   ·   ·  LEO  ↘   ·   ·   ·  Raj║
-               3               \\               \\               ║
-            8  ║ ·  ( )  ·   ·   ↖   ·   ·   ·  Eve Tom  ·   · ║
-               o═══════════════o═══4═══════════o═══1═══════════o
-                     lime            plum            teal
-        1  out by teal from i8, in by green at j1 se
-        2  out by gold from l3, in by red at a1 sw
-        3  out by navy from a1, in by rust at a7 ne
-        4  out by blue from g1, in by plum at e8 nw (mirrored)
-      Kick 1, b1 se: passes Eve, Ann, FAY, and stops at c6.
-      By your joins: passes Eve, Ann, FAY, and stops at c6.
-      Kick 1 fits your joins.
-      Kick 1 fits your joins.
-      No kick tests: pink and lime, plain.
-      Your joins: red and gold, plain; green and teal, plain; pink and lime, plain; rust and navy, plain.
-      Kick 1 is open at blue. Still to pass: nobody.
-      No kick tests: pink and lime, plain.
-      """
-  })
+test "a kick between posts fits, and the routes come before the tally" {
+  moves = """
+    kick a1 se; kick e1 n; kick b1 s; join blue gold; join red pink mirrored
+    join green teal; replay 1; check; hint; shoot f4 sw
+    """
+  expect session("--level small --field 1", moves) == """
+    Kick 1, a1 se: passes Max, Max, NED, NED, and stops at b2.
+    Kick 2, e1 n: passes nobody, and stops at e4.
+    Kick 3, b1 s: passes nobody, and stops at b2.
+    Your joins: blue and gold, plain.
+    Your joins: red and pink, mirrored; blue and gold, plain.
+    Your joins: red and pink, mirrored; blue and gold, plain; green and teal, plain.
+                    red            blue
+               a   b   c   d   e   f   g   h
+             o═══════════════o═══════════════o
+          1  ║NED  ·   ·  [G]  ·  Fay  ·  Sue║
+             ║   \\                           ║
+          2  ║ ·   +   ·   ·   ·  ( ) ( )  · ║
+     teal    ║       \\                       ║  green
+          3  ║ ·   ·   +  Ben  ·  OLI Cal  · ║
+             ║           \\                   ║
+          4  ║IVY  ·   ·  Max  ·  ( ) ( )  · ║
+             o═══════════════o═══════════════o
+                   pink            gold
+    The ball hits a post, and bounces straight back.
+    Kick 1, a1 se: passes Max, Max, NED, NED, and stops at b2.
+    By your joins: passes Max, Max, NED, NED, and stops at b2.
+    Kick 1 fits your joins.
+    Kick 1 fits your joins.
+    Kick 2 fits your joins.
+    Kick 3 fits your joins.
+    No kick tests: green and teal, plain.
+    Coach: No shot is sure to score yet. Try: kick a1 n
+                    red            blue
+               a   b   c   d   e   f   g   h
+             o═══════════2═══o═══1═══════════o
+          1  ║NED  ·   ·  [G]  ↙  Fay  ·  Sue║
+             ║               /               ║
+          2  ║ ·   ·   ·   ↙   ·  ( ) ( )  · ║
+     teal    ║           /                   ║  green
+          3  ║ ·   ·   ↙  Ben  ·  OLI Cal  · ║
+             ║       /                       ║
+          4  ║IVY  ↙   ·  Max  ·  (↙) ( )  · ║
+             o═══2═══════════o═══1═══════════o
+                   pink            gold
+      1  out by gold from f4, in by blue at e1 sw
+      2  out by pink from b4, in by red at d1 se (mirrored)
+
+    GOAL! The ball wraps around the world 2 times, and rolls in.
+
+    The joins were:
+      red and pink, mirrored     (you had it)
+      blue and gold, plain       (you had it)
+      green and teal, mirrored   (you had the wrong twist)
+
+    Your practice kicks went through:
+      Kick 1, a1 se: no edge
+      Kick 2, e1 n: blue to gold, blue to gold, blue to gold
+      Kick 3, b1 s: pink to red, pink to red
+
+    You used 3 practice kicks and 1 hint. The coach needs 2 kicks here.
+    """
 }
 
-test "a kick between posts fits, and the routes come before the tally" with scenarios {
-  with_program(() => {
-    moves = """
-      kick a1 se; kick e1 n; kick b1 s; join blue gold; join red pink mirrored
-      join green teal; replay 1; check; hint; shoot f4 sw
-      """
-    expect session("--level small --field 1", moves) == """
-      Kick 1, a1 se: passes Max, Max, NED, NED, and stops at b2.
-      Kick 2, e1 n: passes nobody, and stops at e4.
-      Kick 3, b1 s: passes nobody, and stops at b2.
-      Your joins: blue and gold, plain.
-      Your joins: red and pink, mirrored; blue and gold, plain.
-      Your joins: red and pink, mirrored; blue and gold, plain; green and teal, plain.
-                      red            blue
-                 a   b   c   d   e   f   g   h
-               o═══════════════o═══════════════o
-            1  ║NED  ·   ·  [G]  ·  Fay  ·  Sue║
-               ║   \\                           ║
-            2  ║ ·   +   ·   ·   ·  ( ) ( )  · ║
-       teal    ║       \\                       ║  green
-            3  ║ ·   ·   +  Ben  ·  OLI Cal  · ║
-               ║           \\                   ║
-            4  ║IVY  ·   ·  Max  ·  ( ) ( )  · ║
-               o═══════════════o═══════════════o
-                     pink            gold
-      The ball hits a post, and bounces straight back.
-      Kick 1, a1 se: passes Max, Max, NED, NED, and stops at b2.
-      By your joins: passes Max, Max, NED, NED, and stops at b2.
-      Kick 1 fits your joins.
-      Kick 1 fits your joins.
-      Kick 2 fits your joins.
-      Kick 3 fits your joins.
-      No kick tests: green and teal, plain.
-      Coach: No shot is sure to score yet. Try: kick a1 n
-                      red            blue
-                 a   b   c   d   e   f   g   h
-               o═══════════2═══o═══1═══════════o
-            1  ║NED  ·   ·  [G]  ↙  Fay  ·  Sue║
-               ║               /               ║
-            2  ║ ·   ·   ·   ↙   ·  ( ) ( )  · ║
-       teal    ║           /                   ║  green
-            3  ║ ·   ·   ↙  Ben  ·  OLI Cal  · ║
-               ║       /                       ║
-            4  ║IVY  ↙   ·  Max  ·  (↙) ( )  · ║
-               o═══2═══════════o═══1═══════════o
-                     pink            gold
-        1  out by gold from f4, in by blue at e1 sw
-        2  out by pink from b4, in by red at d1 se (mirrored)
-
-      GOAL! The ball wraps around the world 2 times, and rolls in.
-
-      The joins were:
-        red and pink, mirrored     (you had it)
-        blue and gold, plain       (you had it)
-        green and teal, mirrored   (you had the wrong twist)
-
-      Your practice kicks went through:
-        Kick 1, a1 se: no edge
-        Kick 2, e1 n: blue to gold, blue to gold, blue to gold
-        Kick 3, b1 s: pink to red, pink to red
-
-      You used 3 practice kicks and 1 hint. The coach needs 2 kicks here.
-      """
-  })
+test "a kick is followed twice over, and the map has all three" {
+  moves = "kick b1 e; follow 1; follow 2; map"
+  expect session("--level small --field 1", moves) == """
+    Kick 1, b1 e: passes Fay, Sue, IVY, and stops at c4.
+    Kick 2, c4 e: passes Max, NED, and stops at d1.
+    Kick 3, d1 e: passes Fay, Sue, IVY, Max, and stops at e4.
+                    red            blue
+               a   b   c   d   e   f   g   h
+             o═══════════════o═══════════════o
+          1  ║NED  ·   ·  [G]  ·  Fay  ·  Sue║
+             ║                               ║
+          2  ║ ·   ·   ·   ·   ·  ( ) ( )  · ║
+     teal    ║                               ║  green
+          3  ║ ·   ·   ·  Ben  ·  OLI Cal  · ║
+             ║                               ║
+          4  ║IVY  ·   ·  Max  ·  ( ) ( )  · ║
+             o═══════════════o═══════════════o
+                   pink            gold
+    [G] goal   ( ) shooting spot   o post   Defenders' names are in CAPITALS.
+    Kick 1, b1 e: passes Fay, Sue, IVY, and stops at c4.
+    Kick 2, c4 e: passes Max, NED, and stops at d1.
+    Kick 3, d1 e: passes Fay, Sue, IVY, Max, and stops at e4.
+    """
 }
 
-test "a kick is followed twice over, and the map has all three" with scenarios {
-  with_program(() => {
-    moves = "kick b1 e; follow 1; follow 2; map"
-    expect session("--level small --field 1", moves) == """
-      Kick 1, b1 e: passes Fay, Sue, IVY, and stops at c4.
-      Kick 2, c4 e: passes Max, NED, and stops at d1.
-      Kick 3, d1 e: passes Fay, Sue, IVY, Max, and stops at e4.
-                      red            blue
-                 a   b   c   d   e   f   g   h
-               o═══════════════o═══════════════o
-            1  ║NED  ·   ·  [G]  ·  Fay  ·  Sue║
-               ║                               ║
-            2  ║ ·   ·   ·   ·   ·  ( ) ( )  · ║
-       teal    ║                               ║  green
-            3  ║ ·   ·   ·  Ben  ·  OLI Cal  · ║
-               ║                               ║
-            4  ║IVY  ·   ·  Max  ·  ( ) ( )  · ║
-               o═══════════════o═══════════════o
-                     pink            gold
-      [G] goal   ( ) shooting spot   o post   Defenders' names are in CAPITALS.
-      Kick 1, b1 e: passes Fay, Sue, IVY, and stops at c4.
-      Kick 2, c4 e: passes Max, NED, and stops at d1.
-      Kick 3, d1 e: passes Fay, Sue, IVY, Max, and stops at e4.
-      """
-  })
+test "following needs the number of a kick that was taken" {
+  moves = """
+    follow 1; kick d1 e; follow; follow 0; follow 2; follow one
+    follow 1 2; follow +1; FOLLOW 01; help
+    """
+  expect session("--level small --field 1", moves) == """
+    Give the number of a kick that you've taken, as in: follow 1
+    Kick 1, d1 e: passes Fay, Sue, IVY, Max, and stops at e4.
+    Give the number of a kick that you've taken, as in: follow 1
+    Give the number of a kick that you've taken, as in: follow 1
+    Give the number of a kick that you've taken, as in: follow 1
+    Give the number of a kick that you've taken, as in: follow 1
+    Give the number of a kick that you've taken, as in: follow 1
+    Give the number of a kick that you've taken, as in: follow 1
+    Kick 2, e4 e: passes NED, Fay, and stops at f1.
+    {narration.help(:small)}
+    """
 }
 
-test "following needs the number of a kick that was taken" with scenarios {
-  with_program(() => {
-    moves = """
-      follow 1; kick d1 e; follow; follow 0; follow 2; follow one
-      follow 1 2; follow +1; FOLLOW 01; help
-      """
-    expect session("--level small --field 1", moves) == """
-      Give the number of a kick that you've taken, as in: follow 1
-      Kick 1, d1 e: passes Fay, Sue, IVY, Max, and stops at e4.
-      Give the number of a kick that you've taken, as in: follow 1
-      Give the number of a kick that you've taken, as in: follow 1
-      Give the number of a kick that you've taken, as in: follow 1
-      Give the number of a kick that you've taken, as in: follow 1
-      Give the number of a kick that you've taken, as in: follow 1
-      Give the number of a kick that you've taken, as in: follow 1
-      Kick 2, e4 e: passes NED, Fay, and stops at f1.
-      {narration.help(:small)}
-      """
-  })
+test "a kick is followed in the direction that it came off an edge or a post" {
+  moves = "kick c1 n; follow 1; kick e1 nw; follow 3; kick a1 e; follow 5"
+  expect session("--level medium --field 7", moves) == """
+    Kick 1, c1 n: passes Dot, Gus, MAX, JON, Gus, and stops at a3.
+    Kick 2, a3 e: passes MAX, UMA, Cal, and stops at b6.
+    Kick 3, e1 nw: passes MAX, FAY, FAY, MAX, MAX, FAY, FAY, MAX, and stops at e1.
+    Kick 4, e1 se: passes MAX, FAY, FAY, MAX, MAX, FAY, FAY, MAX, and stops at f2.
+    Kick 5, a1 e: passes TOM, Sue, Leo, Ann, Hal, TOM, UMA, and stops at b8.
+    Kick 6, b8 e: passes Leo, FAY, and stops at c4.
+    """
 }
 
-test "a kick is followed in the direction that it came off an edge or a post" with scenarios {
-  with_program(() => {
-    moves = "kick c1 n; follow 1; kick e1 nw; follow 3; kick a1 e; follow 5"
-    expect session("--level medium --field 7", moves) == """
-      Kick 1, c1 n: passes Dot, Gus, MAX, JON, Gus, and stops at a3.
-      Kick 2, a3 e: passes MAX, UMA, Cal, and stops at b6.
-      Kick 3, e1 nw: passes MAX, FAY, FAY, MAX, MAX, FAY, FAY, MAX, and stops at e1.
-      Kick 4, e1 se: passes MAX, FAY, FAY, MAX, MAX, FAY, FAY, MAX, and stops at f2.
-      Kick 5, a1 e: passes TOM, Sue, Leo, Ann, Hal, TOM, UMA, and stops at b8.
-      Kick 6, b8 e: passes Leo, FAY, and stops at c4.
-      """
-  })
+test "following ignores wrong notes, and the new kick is replayed and checked" {
+  moves = "kick b1 se; join red blue; join green gold mirrored; follow 1; replay 2; check; hint"
+  expect session("--level medium --field 7", moves) == """
+    Kick 1, b1 se: passes JON, Leo, Ben, Gus, Hal, and stops at c3.
+    Your joins: red and blue, plain.
+    Your joins: red and blue, plain; green and gold, mirrored.
+    Kick 2, c3 sw: passes JON, Leo, Ben, Gus, and stops at h6.
+                    red            blue
+               a   b   c   d   e   f   g   h
+             o═══════════════o═══════════════o
+          1  ║Ben  ·   ·  TOM  ·  Sue  ·  Leo║
+             ║                               ║
+          2  ║Oli Cal  ·  Hal  ·   ·   ·   · ║
+     lime    ║                               ║  green
+          3  ║ ·   ·   ↙   ·  ( )  ·  MAX [G]║
+             ║       /                       ║
+          4  ║ ·   ↙   ·   ·   ·  ( )  ·  FAY║
+             o   /                           o
+          5  ║ ↙   ·   ·  Ann  ·   ·   ·   · ║
+             ║                               ║
+          6  ║ ·   ·  ( )  ·   ·   ·  JON  · ║
+     plum    ║                               ║  gold
+          7  ║ ·   ·   ·   ·   ·  Dot Gus ( )║
+             ║                               ║
+          8  ║ ·  UMA  ·   ·   ·   ·   ·   · ║
+             o═══════════════o═══════════════o
+                   teal            pink
+    Kick 2, c3 sw: passes JON, Leo, Ben, Gus, and stops at h6.
+    By your joins: passes nobody, and reaches plum with 15 squares to go.
+    Kick 2 is open at plum. Still to pass: JON, Leo, Ben, Gus.
+    Kick 1 clashes. At least one of these is wrong: green and gold, mirrored.
+    Kick 2 is open at plum. Still to pass: JON, Leo, Ben, Gus.
+    No kick tests: red and blue, plain.
+    Coach: Kick 1 rules out red and blue, plain. Try: unjoin red
+    """
 }
 
-test "following ignores wrong notes, and the new kick is replayed and checked" with scenarios {
-  with_program(() => {
-    moves = "kick b1 se; join red blue; join green gold mirrored; follow 1; replay 2; check; hint"
-    expect session("--level medium --field 7", moves) == """
-      Kick 1, b1 se: passes JON, Leo, Ben, Gus, Hal, and stops at c3.
-      Your joins: red and blue, plain.
-      Your joins: red and blue, plain; green and gold, mirrored.
-      Kick 2, c3 sw: passes JON, Leo, Ben, Gus, and stops at h6.
-                      red            blue
-                 a   b   c   d   e   f   g   h
-               o═══════════════o═══════════════o
-            1  ║Ben  ·   ·  TOM  ·  Sue  ·  Leo║
-               ║                               ║
-            2  ║Oli Cal  ·  Hal  ·   ·   ·   · ║
-       lime    ║                               ║  green
-            3  ║ ·   ·   ↙   ·  ( )  ·  MAX [G]║
-               ║       /                       ║
-            4  ║ ·   ↙   ·   ·   ·  ( )  ·  FAY║
-               o   /                           o
-            5  ║ ↙   ·   ·  Ann  ·   ·   ·   · ║
-               ║                               ║
-            6  ║ ·   ·  ( )  ·   ·   ·  JON  · ║
-       plum    ║                               ║  gold
-            7  ║ ·   ·   ·   ·   ·  Dot Gus ( )║
-               ║                               ║
-            8  ║ ·  UMA  ·   ·   ·   ·   ·   · ║
-               o═══════════════o═══════════════o
-                     teal            pink
-      Kick 2, c3 sw: passes JON, Leo, Ben, Gus, and stops at h6.
-      By your joins: passes nobody, and reaches plum with 15 squares to go.
-      Kick 2 is open at plum. Still to pass: JON, Leo, Ben, Gus.
-      Kick 1 clashes. At least one of these is wrong: green and gold, mirrored.
-      Kick 2 is open at plum. Still to pass: JON, Leo, Ben, Gus.
-      No kick tests: red and blue, plain.
-      Coach: Kick 1 rules out red and blue, plain. Try: unjoin red
-      """
-  })
+test "an older kick is followed twice, and the ending lists each" {
+  moves = "kick i3 ne; kick e4 w; follow 1; follow 1; follow 4; quit"
+  expect session("--level large --field 3", moves) == """
+    Kick 1, i3 ne: passes FAY, Ann, and stops at k2.
+    Kick 2, e4 w: passes FAY, and stops at a4.
+    Kick 3, k2 nw: passes Eve, Ivy, Oli, Sue, BEN, Raj, and stops at l7.
+    Kick 4, k2 nw: passes Eve, Ivy, Oli, Sue, BEN, Raj, and stops at l7.
+    Kick 5, l7 se: passes nobody, and stops at d4.
+                    red            blue            green
+               a   b   c   d   e   f   g   h   i   j   k   l
+             o═══════════════o═══════════4═══o═══════════1═══o
+          1  ║ ·   ·  Hal ( )  ·   ·   ↙   ·   ·   ·   ↗   · ║
+             ║                       /               /       ║
+          2  ║ ·   ·   ·   ·  Jon [G]  ·  Cal UMA  ↗   ·  KIM║
+     navy    ║                                   /           ║  gold
+          3  ║ ·   ·  ( )  ·   ·   ·  Pip Oli (↗)  ·   ·   · ║
+             3                                               ║
+          4  ║ ↘   ·   ·   ·   ·   ·  GUS  ·  Sue  ·   ·   · ║
+             o   \\                                           o
+          5  ║ ·   ↘  FAY  ·   ·   ·   ·   ·   ·   ·   ·   · ║
+             3       \\                                       ║
+          6  ║ ↖  Ann  ↘  Ned  ·   ·   ·   ·  DOT Ivy BEN  · ║
+     rust    ║   \\       \\                                   ║  pink
+          7  ║ ·   ↖  Max  ↘   ·   ·  LEO  ·   ·   ·   ·  Raj║
+             ║       \\       \\                               2
+          8  ║ ·  ( )  ↖   ·   ↘   ·   ·   ·  Eve Tom  ·   ↗ ║
+             o═══════════2═══o═══4═══════════o═══════════1═══o
+                   lime            plum            teal
+      1  out by green from k1, in by teal at l8 ne
+      2  out by pink from l8, in by lime at c8 nw
+      3  out by rust from a6, in by navy at a4 se
+      4  out by plum from e8, in by blue at g1 sw (mirrored)
+
+    This shot would have scored: i3 ne.
+
+    The joins were:
+      red and gold, plain        (not noted)
+      blue and plum, mirrored    (not noted)
+      green and teal, plain      (not noted)
+      pink and lime, plain       (not noted)
+      rust and navy, plain       (not noted)
+
+    Your practice kicks went through:
+      Kick 1, i3 ne: green to teal, pink to lime, rust to navy, plum to blue, rust to navy, red to gold
+      Kick 2, e4 w: navy to rust, pink to lime
+      Kick 3, k2 nw: green to teal, red to gold, plum to blue
+      Kick 4, k2 nw: green to teal, red to gold, plum to blue
+      Kick 5, l7 se: pink to lime, green to teal, pink to lime, rust to navy, plum to blue
+    """
 }
 
-test "an older kick is followed twice, and the ending lists each" with scenarios {
-  with_program(() => {
-    moves = "kick i3 ne; kick e4 w; follow 1; follow 1; follow 4; quit"
-    expect session("--level large --field 3", moves) == """
-      Kick 1, i3 ne: passes FAY, Ann, and stops at k2.
-      Kick 2, e4 w: passes FAY, and stops at a4.
-      Kick 3, k2 nw: passes Eve, Ivy, Oli, Sue, BEN, Raj, and stops at l7.
-      Kick 4, k2 nw: passes Eve, Ivy, Oli, Sue, BEN, Raj, and stops at l7.
-      Kick 5, l7 se: passes nobody, and stops at d4.
-                      red            blue            green
-                 a   b   c   d   e   f   g   h   i   j   k   l
-               o═══════════════o═══════════4═══o═══════════1═══o
-            1  ║ ·   ·  Hal ( )  ·   ·   ↙   ·   ·   ·   ↗   · ║
-               ║                       /               /       ║
-            2  ║ ·   ·   ·   ·  Jon [G]  ·  Cal UMA  ↗   ·  KIM║
-       navy    ║                                   /           ║  gold
-            3  ║ ·   ·  ( )  ·   ·   ·  Pip Oli (↗)  ·   ·   · ║
-               3                                               ║
-            4  ║ ↘   ·   ·   ·   ·   ·  GUS  ·  Sue  ·   ·   · ║
-               o   \\                                           o
-            5  ║ ·   ↘  FAY  ·   ·   ·   ·   ·   ·   ·   ·   · ║
-               3       \\                                       ║
-            6  ║ ↖  Ann  ↘  Ned  ·   ·   ·   ·  DOT Ivy BEN  · ║
-       rust    ║   \\       \\                                   ║  pink
-            7  ║ ·   ↖  Max  ↘   ·   ·  LEO  ·   ·   ·   ·  Raj║
-               ║       \\       \\                               2
-            8  ║ ·  ( )  ↖   ·   ↘   ·   ·   ·  Eve Tom  ·   ↗ ║
-               o═══════════2═══o═══4═══════════o═══════════1═══o
-                     lime            plum            teal
-        1  out by green from k1, in by teal at l8 ne
-        2  out by pink from l8, in by lime at c8 nw
-        3  out by rust from a6, in by navy at a4 se
-        4  out by plum from e8, in by blue at g1 sw (mirrored)
+test "followed kicks count for the coach and in the tally" {
+  moves = "kick d1 e; follow 1; follow 2; hint; shoot f4 sw"
+  expect session("--level small --field 1", moves) == """
+    Kick 1, d1 e: passes Fay, Sue, IVY, Max, and stops at e4.
+    Kick 2, e4 e: passes NED, Fay, and stops at f1.
+    Kick 3, f1 e: passes Sue, IVY, Max, and stops at g4.
+    Coach: Kick 1 leaves green only one choice. Try: join green teal mirrored
+                    red            blue
+               a   b   c   d   e   f   g   h
+             o═══════════2═══o═══1═══════════o
+          1  ║NED  ·   ·  [G]  ↙  Fay  ·  Sue║
+             ║               /               ║
+          2  ║ ·   ·   ·   ↙   ·  ( ) ( )  · ║
+     teal    ║           /                   ║  green
+          3  ║ ·   ·   ↙  Ben  ·  OLI Cal  · ║
+             ║       /                       ║
+          4  ║IVY  ↙   ·  Max  ·  (↙) ( )  · ║
+             o═══2═══════════o═══1═══════════o
+                   pink            gold
+      1  out by gold from f4, in by blue at e1 sw
+      2  out by pink from b4, in by red at d1 se (mirrored)
 
-      This shot would have scored: i3 ne.
+    GOAL! The ball wraps around the world 2 times, and rolls in.
 
-      The joins were:
-        red and gold, plain        (not noted)
-        blue and plum, mirrored    (not noted)
-        green and teal, plain      (not noted)
-        pink and lime, plain       (not noted)
-        rust and navy, plain       (not noted)
+    The joins were:
+      red and pink, mirrored     (not noted)
+      blue and gold, plain       (not noted)
+      green and teal, mirrored   (not noted)
 
-      Your practice kicks went through:
-        Kick 1, i3 ne: green to teal, pink to lime, rust to navy, plum to blue, rust to navy, red to gold
-        Kick 2, e4 w: navy to rust, pink to lime
-        Kick 3, k2 nw: green to teal, red to gold, plum to blue
-        Kick 4, k2 nw: green to teal, red to gold, plum to blue
-        Kick 5, l7 se: pink to lime, green to teal, pink to lime, rust to navy, plum to blue
-      """
-  })
+    Your practice kicks went through:
+      Kick 1, d1 e: green to teal
+      Kick 2, e4 e: green to teal
+      Kick 3, f1 e: green to teal
+
+    You used 3 practice kicks and 1 hint. The coach needs 2 kicks here.
+    """
 }
 
-test "followed kicks count for the coach and in the tally" with scenarios {
-  with_program(() => {
-    moves = "kick d1 e; follow 1; follow 2; hint; shoot f4 sw"
-    expect session("--level small --field 1", moves) == """
-      Kick 1, d1 e: passes Fay, Sue, IVY, Max, and stops at e4.
-      Kick 2, e4 e: passes NED, Fay, and stops at f1.
-      Kick 3, f1 e: passes Sue, IVY, Max, and stops at g4.
-      Coach: Kick 1 leaves green only one choice. Try: join green teal mirrored
-                      red            blue
-                 a   b   c   d   e   f   g   h
-               o═══════════2═══o═══1═══════════o
-            1  ║NED  ·   ·  [G]  ↙  Fay  ·  Sue║
-               ║               /               ║
-            2  ║ ·   ·   ·   ↙   ·  ( ) ( )  · ║
-       teal    ║           /                   ║  green
-            3  ║ ·   ·   ↙  Ben  ·  OLI Cal  · ║
-               ║       /                       ║
-            4  ║IVY  ↙   ·  Max  ·  (↙) ( )  · ║
-               o═══2═══════════o═══1═══════════o
-                     pink            gold
-        1  out by gold from f4, in by blue at e1 sw
-        2  out by pink from b4, in by red at d1 se (mirrored)
-
-      GOAL! The ball wraps around the world 2 times, and rolls in.
-
-      The joins were:
-        red and pink, mirrored     (not noted)
-        blue and gold, plain       (not noted)
-        green and teal, mirrored   (not noted)
-
-      Your practice kicks went through:
-        Kick 1, d1 e: green to teal
-        Kick 2, e4 e: green to teal
-        Kick 3, f1 e: green to teal
-
-      You used 3 practice kicks and 1 hint. The coach needs 2 kicks here.
-      """
-  })
+test "a kick can't be followed until its direction is shown, and asking is free" {
+  text = session("--level small --field 1", "kick a2 e; follow 1; kick b1 e; follow 1; shoot f4 sw")
+  expect text.starts_with("""
+    Kick 1, a2 e: passes nobody, and stops at b3.
+    Your kicks don't show yet which way kick 1 was rolling when it stopped at b3.
+    Noting joins won't settle it. Take a different kick, and then try: follow 1
+    Kick 2, b1 e: passes Fay, Sue, IVY, and stops at c4.
+    Kick 3, b3 e: passes Ben, OLI, Cal, and stops at c2.
+    """)
+  expect text.contains("You used 3 practice kicks and 0 hints.")
 }
 
-test "a kick can't be followed until its direction is shown, and asking is free" with scenarios {
-  with_program(() => {
-    text =
-      session("--level small --field 1", "kick a2 e; follow 1; kick b1 e; follow 1; shoot f4 sw")
-    expect text.starts_with("""
-      Kick 1, a2 e: passes nobody, and stops at b3.
-      Your kicks don't show yet which way kick 1 was rolling when it stopped at b3.
-      Noting joins won't settle it. Take a different kick, and then try: follow 1
-      Kick 2, b1 e: passes Fay, Sue, IVY, and stops at c4.
-      Kick 3, b3 e: passes Ben, OLI, Cal, and stops at c2.
-      """)
-    expect text.contains("You used 3 practice kicks and 0 hints.")
-  })
+test "the coach warns of a plan that reaches an edge with no note, until it's noted" {
+  moves = """
+    kick f1 n; join red teal mirrored; join blue green plain; hint; plan e2 se; join gold pink
+    hint; shoot e2 se
+    """
+  expect session("--level small --field 13", moves) == """
+    Kick 1, f1 n: passes KIM, Ned, and stops at b1.
+    Your joins: red and teal, mirrored.
+    Your joins: red and teal, mirrored; blue and green, plain.
+    Coach: You've heard enough to be sure of a goal. Try: shoot e2 se
+    A plan won't show that goal, but it scores with any joins that fit your kicks.
+                    red            blue
+               a   b   c   d   e   f   g   h
+             o═══════════════o═══════════════o
+          1  ║ ·  [G]  ·   ·  Hal Pip  ·   · ║
+             ║                               ║
+          2  ║ ·  Fay BEN  ·  (↘)  ·   ·   · ║
+     teal    ║                   \\           ║  green
+          3  ║Ned  ·   ·  KIM ( )  ↘   ·   · ║
+             ║                       \\       ║
+          4  ║Leo SUE  ·  ( )  ·   ·  (↘)  · ║
+             o═══════════════o═══════════════o
+                   pink            gold
+    Going by your joins, it reaches gold, which you haven't joined yet.
+    Your joins: red and teal, mirrored; blue and green, plain; gold and pink, plain.
+    Coach: You've heard enough to be sure of a goal. Try: shoot e2 se
+                    red            blue
+               a   b   c   d   e   f   g   h
+             o═══2═══════════o═══════════════o
+          1  ║ ·  [G]  ·   ·  Hal Pip  ·   · ║
+             ║                               ║
+          2  ║ ·  Fay BEN  ·  (↘)  ·   ·   · ║
+     teal    ║                   \\           ║  green
+          3  ║Ned  ·   ·  KIM ( )  ↘   ·   · ║
+             2                       \\       ║
+          4  ║Leo SUE  ·  ( )  ·   ·  (↘)  · ║
+             o═══1═══════════o═══════════1═══o
+                   pink            gold
+      1  out by gold from g4, in by pink at a4 nw
+      2  out by teal from a4, in by red at b1 se (mirrored)
+
+    GOAL! The ball wraps around the world 2 times, and rolls in.
+
+    The joins were:
+      red and teal, mirrored     (you had it)
+      blue and green, plain      (you had it)
+      gold and pink, plain       (you had it)
+
+    Your practice kicks went through:
+      Kick 1, f1 n: blue to green, teal to red
+
+    You used 1 practice kick and 2 hints. The coach needs 1 kick here.
+    """
 }
 
-test "the coach warns of a plan that reaches an edge with no note, until it's noted"
-    with scenarios {
-  with_program(() => {
-    moves = """
-      kick f1 n; join red teal mirrored; join blue green plain; hint; plan e2 se; join gold pink
-      hint; shoot e2 se
-      """
-    expect session("--level small --field 13", moves) == """
-      Kick 1, f1 n: passes KIM, Ned, and stops at b1.
-      Your joins: red and teal, mirrored.
-      Your joins: red and teal, mirrored; blue and green, plain.
-      Coach: You've heard enough to be sure of a goal. Try: shoot e2 se
-      A plan won't show that goal, but it scores with any joins that fit your kicks.
-                      red            blue
-                 a   b   c   d   e   f   g   h
-               o═══════════════o═══════════════o
-            1  ║ ·  [G]  ·   ·  Hal Pip  ·   · ║
-               ║                               ║
-            2  ║ ·  Fay BEN  ·  (↘)  ·   ·   · ║
-       teal    ║                   \\           ║  green
-            3  ║Ned  ·   ·  KIM ( )  ↘   ·   · ║
-               ║                       \\       ║
-            4  ║Leo SUE  ·  ( )  ·   ·  (↘)  · ║
-               o═══════════════o═══════════════o
-                     pink            gold
-      Going by your joins, it reaches gold, which you haven't joined yet.
-      Your joins: red and teal, mirrored; blue and green, plain; gold and pink, plain.
-      Coach: You've heard enough to be sure of a goal. Try: shoot e2 se
-                      red            blue
-                 a   b   c   d   e   f   g   h
-               o═══2═══════════o═══════════════o
-            1  ║ ·  [G]  ·   ·  Hal Pip  ·   · ║
-               ║                               ║
-            2  ║ ·  Fay BEN  ·  (↘)  ·   ·   · ║
-       teal    ║                   \\           ║  green
-            3  ║Ned  ·   ·  KIM ( )  ↘   ·   · ║
-               2                       \\       ║
-            4  ║Leo SUE  ·  ( )  ·   ·  (↘)  · ║
-               o═══1═══════════o═══════════1═══o
-                     pink            gold
-        1  out by gold from g4, in by pink at a4 nw
-        2  out by teal from a4, in by red at b1 se (mirrored)
+test "the coach warns of a plan that meets a defender, and the shot scores" {
+  moves = """
+    kick e1 ne; join red blue mirrored; join green teal mirrored; join gold pink; hint
+    plan f1 nw; check; shoot f1 nw
+    """
+  expect session("--level small --field 6", moves) == """
+    Kick 1, e1 ne: passes nobody, and stops at c4.
+    Your joins: red and blue, mirrored.
+    Your joins: red and blue, mirrored; green and teal, mirrored.
+    Your joins: red and blue, mirrored; green and teal, mirrored; gold and pink, plain.
+    Coach: You've heard enough to be sure of a goal. Try: shoot f1 nw
+    A plan won't show that goal, but it scores with any joins that fit your kicks.
+                    red            blue
+               a   b   c   d   e   f   g   h
+             o═══1═══════════o═══1═══════════o
+          1  ║Uma  ·   ·  ( )  ·  (↖)  ·  ( )║
+             2                               ║
+          2  ║Ben  ·   ·  Eve Oli  ·   ·   · ║
+     teal    ║                               ║  green
+          3  ║ ·  TOM  ·   ·   ·  Kim [G] DOT║
+             ║                               2
+          4  ║ ·   ·  ( )  ·   ·   ·   ·  SUE║
+             o═══════════════o═══════════════o
+                   pink            gold
+      1  out by blue from f1, in by red at a1 sw (mirrored)
+      2  out by teal from a1, in by green at h3 nw (mirrored)
+    Going by your joins, DOT stops it at h3.
+    Kick 1 clashes. At least one of these is wrong: red and blue, mirrored; gold and pink, plain.
+                    red            blue
+               a   b   c   d   e   f   g   h
+             o═══════════1═══o═══1═══════════o
+          1  ║Uma  ·   ·  (↘)  ·  (↖)  ·  ( )║
+             ║               \\               3
+          2  ║Ben  ·   ·  Eve Oli  ·   ·   ↙ ║
+     teal    ║                   \\       /   ║  green
+          3  ║ ·  TOM  ·   ·   ·  Kim [G] DOT║
+             3                       \\       ║
+          4  ║ ↖   ·  ( )  ·   ·   ·   ↘  SUE║
+             o═══2═══════════o═══════════2═══o
+                   pink            gold
+      1  out by blue from f1, in by red at d1 se
+      2  out by gold from g4, in by pink at a4 nw
+      3  out by teal from a4, in by green at h2 sw (mirrored)
 
-      GOAL! The ball wraps around the world 2 times, and rolls in.
+    GOAL! The ball wraps around the world 3 times, and rolls in.
 
-      The joins were:
-        red and teal, mirrored     (you had it)
-        blue and green, plain      (you had it)
-        gold and pink, plain       (you had it)
+    The joins were:
+      red and blue, plain        (you had the wrong twist)
+      green and teal, mirrored   (you had it)
+      gold and pink, plain       (you had it)
 
-      Your practice kicks went through:
-        Kick 1, f1 n: blue to green, teal to red
+    Your practice kicks went through:
+      Kick 1, e1 ne: blue to red, teal to green, blue to red, gold to pink
 
-      You used 1 practice kick and 2 hints. The coach needs 1 kick here.
-      """
-  })
+    You used 1 practice kick and 1 hint. The coach needs 2 kicks here.
+    """
 }
 
-test "the coach warns of a plan that meets a defender, and the shot scores" with scenarios {
-  with_program(() => {
-    moves = """
-      kick e1 ne; join red blue mirrored; join green teal mirrored; join gold pink; hint
-      plan f1 nw; check; shoot f1 nw
-      """
-    expect session("--level small --field 6", moves) == """
-      Kick 1, e1 ne: passes nobody, and stops at c4.
-      Your joins: red and blue, mirrored.
-      Your joins: red and blue, mirrored; green and teal, mirrored.
-      Your joins: red and blue, mirrored; green and teal, mirrored; gold and pink, plain.
-      Coach: You've heard enough to be sure of a goal. Try: shoot f1 nw
-      A plan won't show that goal, but it scores with any joins that fit your kicks.
-                      red            blue
-                 a   b   c   d   e   f   g   h
-               o═══1═══════════o═══1═══════════o
-            1  ║Uma  ·   ·  ( )  ·  (↖)  ·  ( )║
-               2                               ║
-            2  ║Ben  ·   ·  Eve Oli  ·   ·   · ║
-       teal    ║                               ║  green
-            3  ║ ·  TOM  ·   ·   ·  Kim [G] DOT║
-               ║                               2
-            4  ║ ·   ·  ( )  ·   ·   ·   ·  SUE║
-               o═══════════════o═══════════════o
-                     pink            gold
-        1  out by blue from f1, in by red at a1 sw (mirrored)
-        2  out by teal from a1, in by green at h3 nw (mirrored)
-      Going by your joins, DOT stops it at h3.
-      Kick 1 clashes. At least one of these is wrong: red and blue, mirrored; gold and pink, plain.
-                      red            blue
-                 a   b   c   d   e   f   g   h
-               o═══════════1═══o═══1═══════════o
-            1  ║Uma  ·   ·  (↘)  ·  (↖)  ·  ( )║
-               ║               \\               3
-            2  ║Ben  ·   ·  Eve Oli  ·   ·   ↙ ║
-       teal    ║                   \\       /   ║  green
-            3  ║ ·  TOM  ·   ·   ·  Kim [G] DOT║
-               3                       \\       ║
-            4  ║ ↖   ·  ( )  ·   ·   ·   ↘  SUE║
-               o═══2═══════════o═══════════2═══o
-                     pink            gold
-        1  out by blue from f1, in by red at d1 se
-        2  out by gold from g4, in by pink at a4 nw
-        3  out by teal from a4, in by green at h2 sw (mirrored)
-
-      GOAL! The ball wraps around the world 3 times, and rolls in.
-
-      The joins were:
-        red and blue, plain        (you had the wrong twist)
-        green and teal, mirrored   (you had it)
-        gold and pink, plain       (you had it)
-
-      Your practice kicks went through:
-        Kick 1, e1 ne: blue to red, teal to green, blue to red, gold to pink
-
-      You used 1 practice kick and 1 hint. The coach needs 2 kicks here.
-      """
-  })
+test "the coach warns of a plan that goes all the way around" {
+  moves = "kick e1 e; join red green; join blue gold; join pink teal; hint; plan e4 w"
+  expect session("--level small --field 41", moves) == """
+    Kick 1, e1 e: passes nobody, and stops at b4.
+    Your joins: red and green, plain.
+    Your joins: red and green, plain; blue and gold, plain.
+    Your joins: red and green, plain; blue and gold, plain; pink and teal, plain.
+    Coach: You've heard enough to be sure of a goal. Try: shoot e4 w
+    A plan won't show that goal, but it scores with any joins that fit your kicks.
+                    red            blue
+               a   b   c   d   e   f   g   h
+             o═2═════════════o═══════════════o
+          1  ║(↑) EVE [G]  ·   ·   ·   ·   · ║
+             ║ │                             ║
+          2  ║ ↑   ·  SUE  ·  Uma Ned Tom  · ║
+     teal    ║ │                             ║  green
+          3  ║ ↑  ( )  ·   ·  GUS ( )  ·   · ║
+             ║ │                             ║
+          4  1 +───←──Max──←──(←)──←──Oli──← 2
+             o═1═════════════o═══════════════o
+                   pink            gold
+      1  out by teal from a4, in by pink at a4 n
+      2  out by red from a1, in by green at h4 w
+    Going by your joins, it comes all the way back to you.
+    """
 }
 
-test "the coach warns of a plan that goes all the way around" with scenarios {
-  with_program(() => {
-    moves = "kick e1 e; join red green; join blue gold; join pink teal; hint; plan e4 w"
-    expect session("--level small --field 41", moves) == """
-      Kick 1, e1 e: passes nobody, and stops at b4.
-      Your joins: red and green, plain.
-      Your joins: red and green, plain; blue and gold, plain.
-      Your joins: red and green, plain; blue and gold, plain; pink and teal, plain.
-      Coach: You've heard enough to be sure of a goal. Try: shoot e4 w
-      A plan won't show that goal, but it scores with any joins that fit your kicks.
-                      red            blue
-                 a   b   c   d   e   f   g   h
-               o═2═════════════o═══════════════o
-            1  ║(↑) EVE [G]  ·   ·   ·   ·   · ║
-               ║ │                             ║
-            2  ║ ↑   ·  SUE  ·  Uma Ned Tom  · ║
-       teal    ║ │                             ║  green
-            3  ║ ↑  ( )  ·   ·  GUS ( )  ·   · ║
-               ║ │                             ║
-            4  1 +───←──Max──←──(←)──←──Oli──← 2
-               o═1═════════════o═══════════════o
-                     pink            gold
-        1  out by teal from a4, in by pink at a4 n
-        2  out by red from a1, in by green at h4 w
-      Going by your joins, it comes all the way back to you.
-      """
-  })
+test "of two sure shots, the coach names the first, though a plan shows the other" {
+  moves = "kick f1 n; join red green; join blue pink mirrored; hint; plan c3 sw; plan g1 e"
+  expect session("--level small --field 92", moves) == """
+    Kick 1, f1 n: passes GUS, Ivy, Max, and stops at d2.
+    Your joins: red and green, plain.
+    Your joins: red and green, plain; blue and pink, mirrored.
+    Coach: You've heard enough to be sure of a goal. Try: shoot c3 sw
+    A plan won't show that goal, but it scores with any joins that fit your kicks.
+                    red            blue
+               a   b   c   d   e   f   g   h
+             o═══════════2═══o═══════════1═══o
+          1  ║PIP Leo  ↙   ·   ·   ·  ( )  ↘ ║
+             ║       /                       2
+          2  ║ ·   ↙  Ivy Max  ·  ( )  ·   · ║
+     teal    ║   /                           ║  green
+          3  ║ ↙   ·  (↙)  ·   ·  Hal Fay  · ║
+             ║       /                       ║
+          4  ║ ·   ↙  GUS  ·  [G] SUE ( )  · ║
+             o═══1═══════════o═══════════════o
+                   pink            gold
+      1  out by pink from b4, in by blue at h1 se (mirrored)
+      2  out by green from h1, in by red at c1 sw
+    Going by your joins, it reaches teal, which you haven't joined yet.
+                    red            blue
+               a   b   c   d   e   f   g   h
+             o═════════════1═o═2═════════════o
+          1  ║PIP Leo  ·   ↓   ↓   ·  (→)──→ 1
+             ║             │   │             ║
+          2  ║ ·   ·  Ivy Max  ↓  ( )  ·   · ║
+     teal    ║             │   │             ║  green
+          3  ║ ·   ·  ( )  ↓   ↓  Hal Fay  · ║
+             ║             │   │             ║
+          4  ║ ·   ·  GUS  ↓  [G] SUE ( )  · ║
+             o═════════════2═o═══════════════o
+                   pink            gold
+      1  out by green from h1, in by red at d1 s
+      2  out by pink from d4, in by blue at e1 s (mirrored)
+    Going by your joins, it rolls into the goal.
+    """
 }
 
-test "of two sure shots, the coach names the first, though a plan shows the other" with scenarios {
-  with_program(() => {
-    moves = "kick f1 n; join red green; join blue pink mirrored; hint; plan c3 sw; plan g1 e"
-    expect session("--level small --field 92", moves) == """
-      Kick 1, f1 n: passes GUS, Ivy, Max, and stops at d2.
-      Your joins: red and green, plain.
-      Your joins: red and green, plain; blue and pink, mirrored.
-      Coach: You've heard enough to be sure of a goal. Try: shoot c3 sw
-      A plan won't show that goal, but it scores with any joins that fit your kicks.
-                      red            blue
-                 a   b   c   d   e   f   g   h
-               o═══════════2═══o═══════════1═══o
-            1  ║PIP Leo  ↙   ·   ·   ·  ( )  ↘ ║
-               ║       /                       2
-            2  ║ ·   ↙  Ivy Max  ·  ( )  ·   · ║
-       teal    ║   /                           ║  green
-            3  ║ ↙   ·  (↙)  ·   ·  Hal Fay  · ║
-               ║       /                       ║
-            4  ║ ·   ↙  GUS  ·  [G] SUE ( )  · ║
-               o═══1═══════════o═══════════════o
-                     pink            gold
-        1  out by pink from b4, in by blue at h1 se (mirrored)
-        2  out by green from h1, in by red at c1 sw
-      Going by your joins, it reaches teal, which you haven't joined yet.
-                      red            blue
-                 a   b   c   d   e   f   g   h
-               o═════════════1═o═2═════════════o
-            1  ║PIP Leo  ·   ↓   ↓   ·  (→)──→ 1
-               ║             │   │             ║
-            2  ║ ·   ·  Ivy Max  ↓  ( )  ·   · ║
-       teal    ║             │   │             ║  green
-            3  ║ ·   ·  ( )  ↓   ↓  Hal Fay  · ║
-               ║             │   │             ║
-            4  ║ ·   ·  GUS  ↓  [G] SUE ( )  · ║
-               o═════════════2═o═══════════════o
-                     pink            gold
-        1  out by green from h1, in by red at d1 s
-        2  out by pink from d4, in by blue at e1 s (mirrored)
-      Going by your joins, it rolls into the goal.
-      """
-  })
+test "a promise is one line if its plan scores, whatever the other notes are" {
+  moves = """
+    kick b1 n; join red teal mirrored; join blue green; hint; join gold pink; hint
+    join gold pink mirrored; hint
+    """
+  expect session("--level small --field 218", moves) == """
+    Kick 1, b1 n: passes Ivy, Hal, Kim, and stops at f1.
+    Your joins: red and teal, mirrored.
+    Your joins: red and teal, mirrored; blue and green, plain.
+    Coach: You've heard enough to be sure of a goal. Try: shoot f2 n
+    Your joins: red and teal, mirrored; blue and green, plain; gold and pink, plain.
+    Coach: You've heard enough to be sure of a goal. Try: shoot f2 n
+    Your joins: red and teal, mirrored; blue and green, plain; gold and pink, mirrored.
+    Coach: You've heard enough to be sure of a goal. Try: shoot f2 n
+    """
 }
 
-test "a promise is one line if its plan scores, whatever the other notes are" with scenarios {
-  with_program(() => {
-    moves = """
-      kick b1 n; join red teal mirrored; join blue green; hint; join gold pink; hint
-      join gold pink mirrored; hint
-      """
-    expect session("--level small --field 218", moves) == """
-      Kick 1, b1 n: passes Ivy, Hal, Kim, and stops at f1.
-      Your joins: red and teal, mirrored.
-      Your joins: red and teal, mirrored; blue and green, plain.
-      Coach: You've heard enough to be sure of a goal. Try: shoot f2 n
-      Your joins: red and teal, mirrored; blue and green, plain; gold and pink, plain.
-      Coach: You've heard enough to be sure of a goal. Try: shoot f2 n
-      Your joins: red and teal, mirrored; blue and green, plain; gold and pink, mirrored.
-      Coach: You've heard enough to be sure of a goal. Try: shoot f2 n
-      """
-  })
+test "the coach warns of a plan on a large field" {
+  moves = """
+    kick a1 w; join red teal plain; join blue navy plain; join green plum mirrored; kick b1 s
+    join gold lime mirrored; hint; plan c3 sw
+    """
+  expect session("--level large --field 6", moves) == """
+    Kick 1, a1 w: passes OLI, FAY, MAX, Dot, CAL, Ann, and stops at d5.
+    Your joins: red and teal, plain.
+    Your joins: red and teal, plain; blue and navy, plain.
+    Your joins: red and teal, plain; blue and navy, plain; green and plum, mirrored.
+    Kick 2, b1 s: passes LEO, Hal, Ann, and stops at g2.
+    Your joins: red and teal, plain; blue and navy, plain; green and plum, mirrored; gold and lime, mirrored.
+    Coach: You've heard enough to be sure of a goal. Try: shoot c3 sw
+    A plan won't show that goal, but it scores with any joins that fit your kicks.
+                    red            blue            green
+               a   b   c   d   e   f   g   h   i   j   k   l
+             o═══════════════o═══════════════o═══════════════o
+          1  ║ ·  UMA  ·  CAL  ·  Ned  ·   ·   ·   ·   ·   · ║
+             ║                                               ║
+          2  ║ ·   ·  ( )  ·  ( )  ·   ·   ·   ·  Eve  ·  MAX║
+     navy    ║                                               ║  gold
+          3  ║ ·   ·  (↙) Ann  ·  Hal  ·   ·   ·   ·  LEO [G]║
+             ║       /                                       ║
+          4  ║JON  ↙   ·   ·   ·   ·   ·  Tom  ·   ·   ·   · ║
+             o   /                                           o
+          5  ║ ↙   ·   ·   ·  OLI Raj Sue  ·   ·   ·   ·  Dot║
+             ║                                               ║
+          6  ║ ·   ·   ·   ·  FAY  ·   ·  Ben Ivy  ·   ·   · ║
+     rust    ║                                               ║  pink
+          7  ║Pip  ·   ·   ·  ( ) Gus  ·   ·   ·   ·  Kim  · ║
+             ║                                               ║
+          8  ║ ·   ·   ·   ·   ·   ·   ·   ·   ·   ·   ·   · ║
+             o═══════════════o═══════════════o═══════════════o
+                   lime            plum            teal
+    Going by your joins, it reaches rust, which you haven't joined yet.
+    """
 }
 
-test "the coach warns of a plan on a large field" with scenarios {
-  with_program(() => {
-    moves = """
-      kick a1 w; join red teal plain; join blue navy plain; join green plum mirrored; kick b1 s
-      join gold lime mirrored; hint; plan c3 sw
-      """
-    expect session("--level large --field 6", moves) == """
-      Kick 1, a1 w: passes OLI, FAY, MAX, Dot, CAL, Ann, and stops at d5.
-      Your joins: red and teal, plain.
-      Your joins: red and teal, plain; blue and navy, plain.
-      Your joins: red and teal, plain; blue and navy, plain; green and plum, mirrored.
-      Kick 2, b1 s: passes LEO, Hal, Ann, and stops at g2.
-      Your joins: red and teal, plain; blue and navy, plain; green and plum, mirrored; gold and lime, mirrored.
-      Coach: You've heard enough to be sure of a goal. Try: shoot c3 sw
-      A plan won't show that goal, but it scores with any joins that fit your kicks.
-                      red            blue            green
-                 a   b   c   d   e   f   g   h   i   j   k   l
-               o═══════════════o═══════════════o═══════════════o
-            1  ║ ·  UMA  ·  CAL  ·  Ned  ·   ·   ·   ·   ·   · ║
-               ║                                               ║
-            2  ║ ·   ·  ( )  ·  ( )  ·   ·   ·   ·  Eve  ·  MAX║
-       navy    ║                                               ║  gold
-            3  ║ ·   ·  (↙) Ann  ·  Hal  ·   ·   ·   ·  LEO [G]║
-               ║       /                                       ║
-            4  ║JON  ↙   ·   ·   ·   ·   ·  Tom  ·   ·   ·   · ║
-               o   /                                           o
-            5  ║ ↙   ·   ·   ·  OLI Raj Sue  ·   ·   ·   ·  Dot║
-               ║                                               ║
-            6  ║ ·   ·   ·   ·  FAY  ·   ·  Ben Ivy  ·   ·   · ║
-       rust    ║                                               ║  pink
-            7  ║Pip  ·   ·   ·  ( ) Gus  ·   ·   ·   ·  Kim  · ║
-               ║                                               ║
-            8  ║ ·   ·   ·   ·   ·   ·   ·   ·   ·   ·   ·   · ║
-               o═══════════════o═══════════════o═══════════════o
-                     lime            plum            teal
-      Going by your joins, it reaches rust, which you haven't joined yet.
-      """
-  })
+test "a refused follow says what would help, and the right notes don't settle it" {
+  moves = """
+    kick a2 e; follow 1; join red pink mirrored; join blue gold; join green teal mirrored
+    check; follow 1; follow 2; kick b1 e; follow 1; shoot f4 sw
+    """
+  expect session("--level small --field 1", moves) == """
+    Kick 1, a2 e: passes nobody, and stops at b3.
+    Your kicks don't show yet which way kick 1 was rolling when it stopped at b3.
+    Noting joins won't settle it. Take a different kick, and then try: follow 1
+    Your joins: red and pink, mirrored.
+    Your joins: red and pink, mirrored; blue and gold, plain.
+    Your joins: red and pink, mirrored; blue and gold, plain; green and teal, mirrored.
+    Kick 1 fits your joins.
+    No kick tests: red and pink, mirrored; blue and gold, plain.
+    Your kicks don't show yet which way kick 1 was rolling when it stopped at b3.
+    Noting joins won't settle it. Take a different kick, and then try: follow 1
+    Give the number of a kick that you've taken, as in: follow 1
+    Kick 2, b1 e: passes Fay, Sue, IVY, and stops at c4.
+    Kick 3, b3 e: passes Ben, OLI, Cal, and stops at c2.
+                    red            blue
+               a   b   c   d   e   f   g   h
+             o═══════════2═══o═══1═══════════o
+          1  ║NED  ·   ·  [G]  ↙  Fay  ·  Sue║
+             ║               /               ║
+          2  ║ ·   ·   ·   ↙   ·  ( ) ( )  · ║
+     teal    ║           /                   ║  green
+          3  ║ ·   ·   ↙  Ben  ·  OLI Cal  · ║
+             ║       /                       ║
+          4  ║IVY  ↙   ·  Max  ·  (↙) ( )  · ║
+             o═══2═══════════o═══1═══════════o
+                   pink            gold
+      1  out by gold from f4, in by blue at e1 sw
+      2  out by pink from b4, in by red at d1 se (mirrored)
+
+    GOAL! The ball wraps around the world 2 times, and rolls in.
+
+    The joins were:
+      red and pink, mirrored     (you had it)
+      blue and gold, plain       (you had it)
+      green and teal, mirrored   (you had it)
+
+    Your practice kicks went through:
+      Kick 1, a2 e: green to teal
+      Kick 2, b1 e: green to teal
+      Kick 3, b3 e: green to teal
+
+    You used 3 practice kicks and 0 hints. The coach needs 2 kicks here.
+    """
 }
 
-test "a refused follow says what would help, and the right notes don't settle it" with scenarios {
-  with_program(() => {
-    moves = """
-      kick a2 e; follow 1; join red pink mirrored; join blue gold; join green teal mirrored
-      check; follow 1; follow 2; kick b1 e; follow 1; shoot f4 sw
-      """
-    expect session("--level small --field 1", moves) == """
-      Kick 1, a2 e: passes nobody, and stops at b3.
-      Your kicks don't show yet which way kick 1 was rolling when it stopped at b3.
-      Noting joins won't settle it. Take a different kick, and then try: follow 1
-      Your joins: red and pink, mirrored.
-      Your joins: red and pink, mirrored; blue and gold, plain.
-      Your joins: red and pink, mirrored; blue and gold, plain; green and teal, mirrored.
-      Kick 1 fits your joins.
-      No kick tests: red and pink, mirrored; blue and gold, plain.
-      Your kicks don't show yet which way kick 1 was rolling when it stopped at b3.
-      Noting joins won't settle it. Take a different kick, and then try: follow 1
-      Give the number of a kick that you've taken, as in: follow 1
-      Kick 2, b1 e: passes Fay, Sue, IVY, and stops at c4.
-      Kick 3, b3 e: passes Ben, OLI, Cal, and stops at c2.
-                      red            blue
-                 a   b   c   d   e   f   g   h
-               o═══════════2═══o═══1═══════════o
-            1  ║NED  ·   ·  [G]  ↙  Fay  ·  Sue║
-               ║               /               ║
-            2  ║ ·   ·   ·   ↙   ·  ( ) ( )  · ║
-       teal    ║           /                   ║  green
-            3  ║ ·   ·   ↙  Ben  ·  OLI Cal  · ║
-               ║       /                       ║
-            4  ║IVY  ↙   ·  Max  ·  (↙) ( )  · ║
-               o═══2═══════════o═══1═══════════o
-                     pink            gold
-        1  out by gold from f4, in by blue at e1 sw
-        2  out by pink from b4, in by red at d1 se (mirrored)
-
-      GOAL! The ball wraps around the world 2 times, and rolls in.
-
-      The joins were:
-        red and pink, mirrored     (you had it)
-        blue and gold, plain       (you had it)
-        green and teal, mirrored   (you had it)
-
-      Your practice kicks went through:
-        Kick 1, a2 e: green to teal
-        Kick 2, b1 e: green to teal
-        Kick 3, b3 e: green to teal
-
-      You used 3 practice kicks and 0 hints. The coach needs 2 kicks here.
-      """
-  })
-}
-
-test "a refused follow gives its number on both lines, and the help warns of it" with scenarios {
-  with_program(() => {
-    moves = "hint; kick a1 w; follow 1; kick a1 w; follow 02; help"
-    expect session("--level medium --field 8", moves) == """
-      Coach: No shot is sure to score yet. Try: kick a1 w
-      Kick 1, a1 w: passes Gus, UMA, Leo, IVY, and stops at h1.
-      Your kicks don't show yet which way kick 1 was rolling when it stopped at h1.
-      Noting joins won't settle it. Take a different kick, and then try: follow 1
-      Kick 2, a1 w: passes Gus, UMA, Leo, IVY, and stops at h1.
-      Your kicks don't show yet which way kick 2 was rolling when it stopped at h1.
-      Noting joins won't settle it. Take a different kick, and then try: follow 2
-      {narration.help(:medium)}
-      """
-  })
+test "a refused follow gives its number on both lines, and the help warns of it" {
+  moves = "hint; kick a1 w; follow 1; kick a1 w; follow 02; help"
+  expect session("--level medium --field 8", moves) == """
+    Coach: No shot is sure to score yet. Try: kick a1 w
+    Kick 1, a1 w: passes Gus, UMA, Leo, IVY, and stops at h1.
+    Your kicks don't show yet which way kick 1 was rolling when it stopped at h1.
+    Noting joins won't settle it. Take a different kick, and then try: follow 1
+    Kick 2, a1 w: passes Gus, UMA, Leo, IVY, and stops at h1.
+    Your kicks don't show yet which way kick 2 was rolling when it stopped at h1.
+    Noting joins won't settle it. Take a different kick, and then try: follow 2
+    {narration.help(:medium)}
+    """
 }
