@@ -694,18 +694,6 @@ test "followed kicks count for the coach and in the tally" {
     """
 }
 
-test "a kick can't be followed until its direction is shown, and asking is free" {
-  text = session("--level small --field 1", "kick a2 e; follow 1; kick b1 e; follow 1; shoot f4 sw")
-  expect text.starts_with("""
-    Kick 1, a2 e: passes nobody, and stops at b3.
-    Your kicks don't show yet which way kick 1 was rolling when it stopped at b3.
-    Noting joins won't settle it. Take a different kick, and then try: follow 1
-    Kick 2, b1 e: passes Fay, Sue, IVY, and stops at c4.
-    Kick 3, b3 e: passes Ben, OLI, Cal, and stops at c2.
-    """)
-  expect text.contains("You used 3 practice kicks and 0 hints.")
-}
-
 test "the coach warns of a plan that reaches an edge with no note, until it's noted" {
   moves = """
     kick f1 n; join red teal mirrored; join blue green plain; hint; plan e2 se; join gold pink
@@ -942,7 +930,7 @@ test "the coach warns of a plan on a large field" {
     """
 }
 
-test "a refused follow says what would help, and the right notes don't settle it" {
+test "a refused follow says what would help and is free, and the right notes don't settle it" {
   moves = """
     kick a2 e; follow 1; join red pink mirrored; join blue gold; join green teal mirrored
     check; follow 1; follow 2; kick b1 e; follow 1; shoot f4 sw
