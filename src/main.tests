@@ -1,6 +1,7 @@
 // These tests run the real main on a simulated machine.
 import server/scenarios { CommandResult, run_command }
 import ./drawing
+import ./samples { small_1_scoring_shot }
 
 with scenarios
 
@@ -118,20 +119,7 @@ test "a replay needs the number of a kick that was taken" {
     Kick 2 is open at green. Still to pass: nobody.
     Kick 1 is open at red. Still to pass: nobody.
     Kick 2 is open at green. Still to pass: nobody.
-                    red            blue
-               a   b   c   d   e   f   g   h
-             o═══════════2═══o═══1═══════════o
-          1  ║NED  ·   ·  [G]  ↙  Fay  ·  Sue║
-             ║               /               ║
-          2  ║ ·   ·   ·   ↙   ·  ( ) ( )  · ║
-     teal    ║           /                   ║  green
-          3  ║ ·   ·   ↙  Ben  ·  OLI Cal  · ║
-             ║       /                       ║
-          4  ║IVY  ↙   ·  Max  ·  (↙) ( )  · ║
-             o═══2═══════════o═══1═══════════o
-                   pink            gold
-      1  out by gold from f4, in by blue at e1 sw
-      2  out by pink from b4, in by red at d1 se (mirrored)
+    {small_1_scoring_shot}
 
     This shot would have scored: f4 sw.
 
@@ -481,20 +469,7 @@ test "a kick between posts fits, and the routes come before the tally" {
     Kick 3 fits your joins.
     No kick tests: green and teal, plain.
     Coach: No shot is sure to score yet. Try: kick a1 n
-                    red            blue
-               a   b   c   d   e   f   g   h
-             o═══════════2═══o═══1═══════════o
-          1  ║NED  ·   ·  [G]  ↙  Fay  ·  Sue║
-             ║               /               ║
-          2  ║ ·   ·   ·   ↙   ·  ( ) ( )  · ║
-     teal    ║           /                   ║  green
-          3  ║ ·   ·   ↙  Ben  ·  OLI Cal  · ║
-             ║       /                       ║
-          4  ║IVY  ↙   ·  Max  ·  (↙) ( )  · ║
-             o═══2═══════════o═══1═══════════o
-                   pink            gold
-      1  out by gold from f4, in by blue at e1 sw
-      2  out by pink from b4, in by red at d1 se (mirrored)
+    {small_1_scoring_shot}
 
     GOAL! The ball wraps around the world 2 times, and rolls in.
 
@@ -663,20 +638,7 @@ test "followed kicks count for the coach and in the tally" {
     Kick 2, e4 e: passes NED, Fay, and stops at f1.
     Kick 3, f1 e: passes Sue, IVY, Max, and stops at g4.
     Coach: Kick 1 leaves green only one choice. Try: join green teal mirrored
-                    red            blue
-               a   b   c   d   e   f   g   h
-             o═══════════2═══o═══1═══════════o
-          1  ║NED  ·   ·  [G]  ↙  Fay  ·  Sue║
-             ║               /               ║
-          2  ║ ·   ·   ·   ↙   ·  ( ) ( )  · ║
-     teal    ║           /                   ║  green
-          3  ║ ·   ·   ↙  Ben  ·  OLI Cal  · ║
-             ║       /                       ║
-          4  ║IVY  ↙   ·  Max  ·  (↙) ( )  · ║
-             o═══2═══════════o═══1═══════════o
-                   pink            gold
-      1  out by gold from f4, in by blue at e1 sw
-      2  out by pink from b4, in by red at d1 se (mirrored)
+    {small_1_scoring_shot}
 
     GOAL! The ball wraps around the world 2 times, and rolls in.
 
@@ -949,20 +911,7 @@ test "a refused follow says what would help and is free, and the right notes don
     Give the number of a kick that you've taken, as in: follow 1
     Kick 2, b1 e: passes Fay, Sue, IVY, and stops at c4.
     Kick 3, b3 e: passes Ben, OLI, Cal, and stops at c2.
-                    red            blue
-               a   b   c   d   e   f   g   h
-             o═══════════2═══o═══1═══════════o
-          1  ║NED  ·   ·  [G]  ↙  Fay  ·  Sue║
-             ║               /               ║
-          2  ║ ·   ·   ·   ↙   ·  ( ) ( )  · ║
-     teal    ║           /                   ║  green
-          3  ║ ·   ·   ↙  Ben  ·  OLI Cal  · ║
-             ║       /                       ║
-          4  ║IVY  ↙   ·  Max  ·  (↙) ( )  · ║
-             o═══2═══════════o═══1═══════════o
-                   pink            gold
-      1  out by gold from f4, in by blue at e1 sw
-      2  out by pink from b4, in by red at d1 se (mirrored)
+    {small_1_scoring_shot}
 
     GOAL! The ball wraps around the world 2 times, and rolls in.
 

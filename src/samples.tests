@@ -1,4 +1,5 @@
-// A small field for tests, which is easy to follow by hand. Defenders are in capitals.
+// What several modules' tests share. First comes a small field, which is easy to follow by hand.
+// Defenders are in capitals.
 //
 //       a   b   c   d   e   f   g   h
 //   1   .   .   .   .   .   .   .   .
@@ -46,3 +47,21 @@ pub fn AnyKick.on(self, level: Level) -> Ball {
 }
 
 pub type AnyKicks = List<AnyKick> where it.size <= 8
+
+// How the ending shows f4 sw on small field 1, where many of the whole games are played.
+pub const small_1_scoring_shot = """
+                  red            blue
+             a   b   c   d   e   f   g   h
+           o═══════════2═══o═══1═══════════o
+        1  ║NED  ·   ·  [G]  ↙  Fay  ·  Sue║
+           ║               /               ║
+        2  ║ ·   ·   ·   ↙   ·  ( ) ( )  · ║
+   teal    ║           /                   ║  green
+        3  ║ ·   ·   ↙  Ben  ·  OLI Cal  · ║
+           ║       /                       ║
+        4  ║IVY  ↙   ·  Max  ·  (↙) ( )  · ║
+           o═══2═══════════o═══1═══════════o
+                 pink            gold
+    1  out by gold from f4, in by blue at e1 sw
+    2  out by pink from b4, in by red at d1 se (mirrored)
+  """
