@@ -1,4 +1,4 @@
-// Tests `plan`. hint.tests also plans the shots that the coach promises.
+// Tests `plan`. The tests of `hint` also plan the shots that the coach promises.
 import ../field { Field }
 import ../game { Game, field_of, sample_game, say }
 import ../grid { Level }
