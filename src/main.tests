@@ -2,6 +2,7 @@
 // The whole games that use `session` are in play/, by command.
 import server/scenarios { CommandResult, run_command }
 import ./drawing
+import ./samples { small_1_scoring_shot }
 
 with scenarios
 
@@ -54,6 +55,13 @@ test "a wrong option exits with 2" {
   })
 }
 
+test "a wrong option is named, and no move is played" {
+  with_program(() => {
+    result = run_command("--level huge", input: "quit\n")
+    expect result.exit_code == 2 and result.stdout == "" and result.stderr.contains("level")
+  })
+}
+
 test "a game goes on past mistakes, and stops reading after the shot" {
   with_program(() => {
     result = run_command("-l small -f 1", input: "\ndance\r\nkick a1 e\nquit\nkick a2 e\n")
@@ -62,6 +70,40 @@ test "a game goes on past mistakes, and stops reading after the shot" {
     expect result.stdout.contains("Type help to see them all.\nKick 1, a1 e: ")
     expect result.stdout.contains("The joins were:") and not result.stdout.contains("Kick 2")
   })
+}
+
+test "each kind of mistyped line gets its own advice" {
+  moves = """
+    dance; kick c3; plan; shoot f4 sw now; kick a5 up; kick a4 up; join red
+    join red navy twisted; join red red twisted; join red blue twisted; unjoin
+    follow 99999999999999999999; replay 99999999999999999999; shoot a1 n;   ; shoot f4 sw
+    """
+  expect session("--level small --field 1", moves) == """
+    I don't know that command. Type help to see them all.
+    Give a square and a direction, as in: kick c3 ne
+    Give a square and a direction, as in: plan c3 ne
+    Give a square and a direction, as in: shoot c3 ne
+    The squares go from a1 to h4.
+    The directions are n, ne, e, se, s, sw, w and nw. North is up.
+    Give two edges, as in: join red blue mirrored
+    The edges are red, blue, green, gold, pink, teal.
+    An edge is never joined to itself.
+    A join is plain or mirrored.
+    Give one edge, as in: unjoin red
+    Give the number of a kick that you've taken, as in: follow 1
+    Give the number of a kick that you've taken, as in: replay 1
+    Take your shot from one of the ( ) spots: f2, f4, g2, g4.
+    {small_1_scoring_shot}
+
+    GOAL! The ball wraps around the world 2 times, and rolls in.
+
+    The joins were:
+      red and pink, mirrored     (not noted)
+      blue and gold, plain       (not noted)
+      green and teal, mirrored   (not noted)
+
+    You used 0 practice kicks and 0 hints. The coach needs 2 kicks here.
+    """
 }
 
 test "blank lines and mistakes cost nothing, and a miss exits with 0" {

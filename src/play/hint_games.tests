@@ -22,6 +22,47 @@ test "the coach names just the kicks that it needs" {
     """
 }
 
+test "the coach names both of the kicks that it takes to rule out a note" {
+  moves = """
+    kick g4 n; kick h5 n; kick b2 n; join red pink mirrored; map; hint; unjoin pink
+    unjoin pink
+    """
+  expect session("--level medium --field 10", moves) == """
+    Kick 1, g4 n: passes PIP, Max, Kim, Leo, Oli, and stops at c6.
+    Kick 2, h5 n: passes CAL, Ben, CAL, Uma, HAL, Gus, and stops at d5.
+    Kick 3, b2 n: passes Ann, and stops at h2.
+    Your joins: red and pink, mirrored.
+                    red            blue
+               a   b   c   d   e   f   g   h
+             o═══════════════o═══════════════o
+          1  ║ ·   ·  Sue IVY  ·   ·  ( ) Ben║
+             ║                               ║
+          2  ║ ·   ·  Ann  ·  ( )  ·   ·  ( )║
+     lime    ║                               ║  green
+          3  ║ ·  Max  ·   ·  PIP  ·   ·   · ║
+             ║                               ║
+          4  ║ ·  Gus HAL  ·   ·  Uma  ·  CAL║
+             o                               o
+          5  ║ ·   ·   ·   ·   ·   ·   ·   · ║
+             ║                               ║
+          6  ║[G]  ·  Oli  ·  Leo  ·   ·  Kim║
+     plum    ║                               ║  gold
+          7  ║ ·   ·   ·   ·  ( )  ·   ·   · ║
+             ║                               ║
+          8  ║ ·   ·   ·   ·   ·   ·   ·  EVE║
+             o═══════════════o═══════════════o
+                   teal            pink
+    [G] goal   ( ) shooting spot   o post   Defenders' names are in CAPITALS.
+    Kick 1, g4 n: passes PIP, Max, Kim, Leo, Oli, and stops at c6.
+    Kick 2, h5 n: passes CAL, Ben, CAL, Uma, HAL, Gus, and stops at d5.
+    Kick 3, b2 n: passes Ann, and stops at h2.
+    Your joins: red and pink, mirrored.
+    Coach: Kicks 1 and 3 rule out red and pink, mirrored. Try: unjoin red
+    You have no joins noted.
+    You have no joins noted.
+    """
+}
+
 test "the coach names three kicks, and giving up shows where each went" {
   moves = "kick b7 s; kick e7 e; kick d6 n; kick d5 e; hint; quit"
   expect session("--level medium --field 6", moves) == """

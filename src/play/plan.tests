@@ -1,4 +1,5 @@
-// Tests `plan`. The tests of `hint` also plan the shots that the coach promises.
+// Tests `plan`. The tests of `hint` and ending_games.tests also compare plans with promises and
+// shots.
 import ../field { Field }
 import ../game { Game, field_of, sample_game, say }
 import ../grid { Level }
