@@ -9,7 +9,6 @@ import ./field { Field }
 import ./finale
 import ./grid { Ball }
 import ./joins { Joins }
-import ./names
 import ./narration
 import ./playground { Playground, Report }
 import ./replay { Replay, notes_used }
@@ -196,7 +195,7 @@ fn show_replay(playground: Playground, reports: [Report], notes: Joins, number: 
 }
 
 fn check(playground: Playground, reports: [Report], notes: Joins) -> Text {
-  if reports.is_empty() { return "You haven't taken a practice kick yet." }
+  if reports.is_empty() { return narration.no_kicks }
 
   var lines = List<Text>(), untested = notes.pairs()
   for at, report in reports {
@@ -227,23 +226,15 @@ pub proof fn clashes_list_a_wrong_note(game: Game, report: Report) {
 // Draws what a shot would do if the player's notes were right.
 fn plan(playground: Playground, notes: Joins, kick: Ball) -> Text {
   shot = playground.shoot(notes, kick)
-  outcome = match shot.ending {
-    :goal => "it rolls into the goal"
-    :blocked(child) => "{names.child(child)} stops it at {names.square(child.square)}"
-    :lap => "it comes all the way back to you"
-    :unjoined(edge) => "it reaches {names.edge(edge)}, which you haven't joined yet"
-  }
-
   var lines: List<Text> = [drawing.draw(playground, shot.path)]
   lines += narration.journey(notes, shot.path)
-  lines.push("Going by your joins, {outcome}.")
+  lines.push(narration.planned(shot.ending))
   lines.join("\n")
 }
 
 fn Game.shoot(edit self, kick: Ball) -> Text {
   if not @field.playground.spots.has(kick.square) {
-    spots = @field.playground.spots.map(spot => names.square(spot)).join(", ")
-    fail Mistake { advice: "Take your shot from one of the ( ) spots: {spots}." }
+    fail Mistake { advice: narration.not_a_spot(@field.playground.spots) }
   }
 
   @is_over = true

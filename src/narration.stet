@@ -1,12 +1,13 @@
 // Puts the game into words.
 import ./coach { Hint }
-import ./grid { Ball, Edge, Level }
+import ./grid { Ball, Edge, Level, Square }
 import ./joins { Joins, Link }
 import ./names
-import ./playground { Child, Report }
+import ./playground { Child, Ending, Report }
 import ./replay { Replay, Verdict }
 
 pub const legend = "[G] goal   ( ) shooting spot   o post   Defenders' names are in CAPITALS."
+pub const no_kicks = "You haven't taken a practice kick yet."
 
 pub fn help(level: Level) -> Text {
   """
@@ -87,6 +88,21 @@ pub fn verdict(number: Int, verdict: Verdict) -> Text {
 }
 
 pub fn untested(notes: [(Edge, Link)]) -> Text { "No kick tests: {join_list(notes)}." }
+
+pub fn planned(ending: Ending) -> Text {
+  outcome = match ending {
+    :goal => "it rolls into the goal"
+    :blocked(child) => "{names.child(child)} stops it at {names.square(child.square)}"
+    :lap => "it comes all the way back to you"
+    :unjoined(edge) => "it reaches {names.edge(edge)}, which you haven't joined yet"
+  }
+
+  "Going by your joins, {outcome}."
+}
+
+pub fn not_a_spot(spots: [Square]) -> Text {
+  "Take your shot from one of the ( ) spots: {spots.map(spot => names.square(spot)).join(", ")}."
+}
 
 pub fn hint(hint: Hint) -> Text {
   match hint {
