@@ -2,13 +2,14 @@
 import ./grid { Ball, Edge, Heading, Level, Square }
 import ./joins { Link, Twist }
 import ./names
+import ./playground { KickNumber }
 
 pub type Command =
   | kick(Ball)
-  | follow(number: Int)  // a practice kick, counting from 1
+  | follow(KickNumber)
   | join(Edge, Link)
   | unjoin(Edge)
-  | replay(number: Int)  // the same
+  | replay(KickNumber)
   | check
   | plan(Ball)
   | shoot(Ball)
@@ -20,8 +21,11 @@ pub type Command =
 // A line that can't be played. It costs the player nothing.
 pub data Mistake { advice: Text }
 
-pub const follow_advice = "Give the number of a kick that you've taken, as in: follow 1"
-pub const replay_advice = "Give the number of a kick that you've taken, as in: replay 1"
+// The parser refuses what isn't a number, and the game refuses the number of a kick that wasn't
+// taken.
+pub fn bad_kick_number(verb: Str) -> Mistake {
+  Mistake { advice: "Give the number of a kick that you've taken, as in: {verb} 1" }
+}
 
 // Every square and edge that the command names is on this level's playground.
 pub spec fn Command.fits(self, level: Level) -> Bool {
@@ -55,10 +59,9 @@ pub fn parse(level: Level, line: Str) -> Command {
     [verb, ..] if verb is "kick" | "plan" | "shoot" => {
       fail Mistake { advice: "Give a square and a direction, as in: {verb} c3 ne" }
     }
-    ["follow", ..] => fail Mistake { advice: follow_advice }
+    [verb, ..] if verb is "follow" | "replay" => fail bad_kick_number(verb)
     ["join", ..] => fail Mistake { advice: "Give two edges, as in: join red blue mirrored" }
     ["unjoin", ..] => fail Mistake { advice: "Give one edge, as in: unjoin red" }
-    ["replay", ..] => fail Mistake { advice: replay_advice }
     else => fail Mistake { advice: "I don't know that command. Type help to see them all." }
   }
 }

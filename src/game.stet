@@ -2,7 +2,7 @@
 part secrecy
 
 import ./coach { Hint }
-import ./command { Command, Mistake, follow_advice, replay_advice }
+import ./command { Command, Mistake, bad_kick_number }
 import ./deduction
 import ./drawing
 import ./field { Field }
@@ -10,7 +10,7 @@ import ./finale
 import ./grid { Ball }
 import ./joins { Joins }
 import ./narration
-import ./playground { Playground, Report }
+import ./playground { KickNumber, Playground, Report }
 import ./replay { Replay, notes_used }
 
 pub type Game {
@@ -103,7 +103,7 @@ pub fn Game.play(edit self, command: Command) -> Text uses nothing {
 
   match command {
     :kick(kick) => @practice(kick)
-    :follow(number) => @practice(onward_kick(@field.playground, @reports, number))
+    :follow(number) => @practice(@onward_kick(number))
     :join(edge, link) => {
       @notes.join(edge, link)
       narration.notes(@notes)
@@ -112,7 +112,7 @@ pub fn Game.play(edit self, command: Command) -> Text uses nothing {
       @notes.unjoin(edge)
       narration.notes(@notes)
     }
-    :replay(number) => show_replay(@field.playground, @reports, @notes, number)
+    :replay(number) => show_replay(@field.playground, @notes, number, @report(number, "replay"))
     :check => check(@field.playground, @reports, @notes)
     :plan(kick) => plan(@field.playground, @notes, kick)
     :shoot(kick) => @shoot(kick)
@@ -153,19 +153,27 @@ fn Game.practice(edit self, kick: Ball) -> Text {
   narration.report(@reports.size, report)
 }
 
+// `verb` is the command that named the kick, for the advice if it wasn't taken.
+fn Game.report(self, number: KickNumber, verb: Str) -> read Report {
+  if not (1 <= number <= @reports.size) { fail bad_kick_number(verb) }
+  @reports[number - 1]
+}
+
 // The new kick's report will print its direction. Taking that from the real joins could tell the
 // player more than they've heard, so it has to follow from the reports.
-fn onward_kick(playground: Playground, reports: [Report], number: Int) -> Ball {
-  if not (1 <= number <= reports.size) { fail Mistake { advice: follow_advice } }
-
-  report = reports[number - 1]
-  deduction.known_end(playground, reports, report)
+fn Game.onward_kick(self, number: KickNumber) -> Ball {
+  report = @report(number, "follow")
+  deduction.known_end(@field.playground, @reports, report)
     else fail Mistake { advice: narration.unknown_direction(number, report) }
 }
 
 // Following a kick prints and does just what typing the new kick would. Nothing calls this.
-pub fn following_is_typing(edit a: Game, edit b: Game, number: Int, kick: Ball) -> ProofOnly<Bool>
-    fails nothing {
+pub fn following_is_typing(
+  edit a: Game,
+  edit b: Game,
+  number: KickNumber,
+  kick: Ball,
+) -> ProofOnly<Bool> fails nothing {
   proved require identical(a, b), a.kick_asked(:follow(number)) == kick
 
   claim result
@@ -181,10 +189,7 @@ fn Game.hint(self) -> Hint {
   coach.hint(@field.playground, @reports, @notes)
 }
 
-fn show_replay(playground: Playground, reports: [Report], notes: Joins, number: Int) -> Text {
-  if not (1 <= number <= reports.size) { fail Mistake { advice: replay_advice } }
-
-  report = reports[number - 1]
+fn show_replay(playground: Playground, notes: Joins, number: KickNumber, report: Report) -> Text {
   replay = Replay(playground, notes, report)
   var lines: List<Text> = [drawing.draw(playground, replay.path)]
   lines += narration.journey(notes, replay.path)

@@ -3,7 +3,7 @@ import ./coach { Hint }
 import ./grid { Ball, Edge, Level, Square }
 import ./joins { Joins, Link }
 import ./names
-import ./playground { Child, Ending, Report }
+import ./playground { Child, Ending, KickNumber, Report }
 import ./replay { Replay, Verdict }
 
 pub const legend = "[G] goal   ( ) shooting spot   o post   Defenders' names are in CAPITALS."
@@ -42,12 +42,12 @@ fn child_list(children: [Child]) -> Text {
   if children.is_empty() { "nobody" } else { children.map(child => names.child(child)).join(", ") }
 }
 
-pub fn report(number: Int, report: Report) -> Text {
+pub fn report(number: KickNumber, report: Report) -> Text {
   heard = child_list(report.passed)
   "Kick {number}, {names.kick(report.kick)}: passes {heard}, and stops at {names.square(report.stop)}."
 }
 
-pub fn unknown_direction(number: Int, report: Report) -> Text {
+pub fn unknown_direction(number: KickNumber, report: Report) -> Text {
   stop = names.square(report.stop)
   """
     Your kicks don't show yet which way kick {number} was rolling when it stopped at {stop}.
@@ -77,7 +77,7 @@ pub fn replayed(replay: Replay) -> Text {
   "By your joins: passes {child_list(replay.passed)}, and {finish}."
 }
 
-pub fn verdict(number: Int, verdict: Verdict) -> Text {
+pub fn verdict(number: KickNumber, verdict: Verdict) -> Text {
   match verdict {
     :fits => "Kick {number} fits your joins."
     :open(edge, still_to_pass) =>

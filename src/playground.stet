@@ -40,6 +40,9 @@ pub fn Playground.child_at(self, square: Square) -> Child? {
 // All that a practice kick tells the player.
 pub data Report { kick: Ball, passed: List<Child>, stop: Square }
 
+// The N of "Kick N". It counts from 1, so that kick's report is `reports[number - 1]`.
+pub type KickNumber = Int
+
 // Returns none if the ball meets an edge that isn't joined.
 pub fn Playground.practice(self, joins: Joins, kick: Ball) -> Report? {
   require joins.level.has(kick.square)
