@@ -1,12 +1,12 @@
 // The end of the game, which draws the shot and reveals the joins, and where the practice kicks
 // went.
-import ./drawing
 import ./field { Secrets }
 import ./grid { Ball, Edge }
 import ./joins { Joins, Link }
 import ./names
 import ./narration
 import ./playground { Playground, Report, Shot }
+import ./screens { show_path }
 
 pub fn after_shot(
   playground: Playground,
@@ -54,8 +54,7 @@ fn show(
   shot: Shot,
   verdict: Str,
 ) -> Text {
-  var lines: List<Text> = [drawing.draw(playground, shot.path)]
-  lines += narration.journey(joins, shot.path)
+  var lines: List<Text> = [show_path(playground, joins, shot.path)]
   lines.push("\n{verdict}\n\nThe joins were:")
   for (edge, link) in joins.pairs() {
     lines.push("  {narration.join(edge, link).pad_end(27)}{mark(notes, edge, link)}")

@@ -4,14 +4,14 @@ part secrecy
 import ./coach { Hint }
 import ./command { Command, Mistake, bad_kick_number }
 import ./deduction
-import ./drawing
 import ./field { Field }
 import ./finale
 import ./grid { Ball }
 import ./joins { Joins }
 import ./narration
 import ./playground { KickNumber, Playground, Report }
-import ./replay { Replay, notes_used }
+import ./replay { Replay }
+import ./screens { show_check, show_map, show_plan, show_replay }
 
 pub type Game {
   field: Field,
@@ -113,8 +113,8 @@ pub fn Game.play(edit self, command: Command) -> Text uses nothing {
       narration.notes(@notes)
     }
     :replay(number) => show_replay(@field.playground, @notes, number, @report(number, "replay"))
-    :check => check(@field.playground, @reports, @notes)
-    :plan(kick) => plan(@field.playground, @notes, kick)
+    :check => show_check(@field.playground, @notes, @reports)
+    :plan(kick) => show_plan(@field.playground, @notes, kick)
     :shoot(kick) => @shoot(kick)
     :hint => {
       @hints += 1
@@ -189,33 +189,6 @@ fn Game.hint(self) -> Hint {
   coach.hint(@field.playground, @reports, @notes)
 }
 
-fn show_replay(playground: Playground, notes: Joins, number: KickNumber, report: Report) -> Text {
-  replay = Replay(playground, notes, report)
-  var lines: List<Text> = [drawing.draw(playground, replay.path)]
-  lines += narration.journey(notes, replay.path)
-  lines.push(narration.report(number, report))
-  lines.push(narration.replayed(replay))
-  lines.push(narration.verdict(number, replay.verdict))
-  lines.join("\n")
-}
-
-fn check(playground: Playground, reports: [Report], notes: Joins) -> Text {
-  if reports.is_empty() { return narration.no_kicks }
-
-  var lines = List<Text>(), untested = notes.pairs()
-  for at, report in reports {
-    replay = Replay(playground, notes, report)
-    lines.push(narration.verdict(at + 1, replay.verdict))
-
-    // This goes by the whole path, including any part after a clash.
-    used = notes_used(notes, replay.path)
-    untested.retain(note => not used.has(note))
-  }
-
-  if not untested.is_empty() { lines.push(narration.untested(untested)) }
-  lines.join("\n")
-}
-
 // When one of a game's kicks clashes, at least one of the listed notes really is wrong.
 pub proof fn clashes_list_a_wrong_note(game: Game, report: Report) {
   require game.reports.has(report)
@@ -226,15 +199,6 @@ pub proof fn clashes_list_a_wrong_note(game: Game, report: Report) {
       game.notes.links[edge] == link and game.field.secrets().joins.links[edge] != link
     }
   }
-}
-
-// Draws what a shot would do if the player's notes were right.
-fn plan(playground: Playground, notes: Joins, kick: Ball) -> Text {
-  shot = playground.shoot(notes, kick)
-  var lines: List<Text> = [drawing.draw(playground, shot.path)]
-  lines += narration.journey(notes, shot.path)
-  lines.push(narration.planned(shot.ending))
-  lines.join("\n")
 }
 
 fn Game.shoot(edit self, kick: Ball) -> Text {
@@ -249,9 +213,4 @@ fn Game.shoot(edit self, kick: Ball) -> Text {
   "{ending}\n\n{narration.tally(@reports.size, @hints, par)}"
 }
 
-pub fn Game.map(self) -> Text {
-  var lines: List<Text> = [drawing.draw(@field.playground, []), narration.legend]
-  for at, report in @reports { lines.push(narration.report(at + 1, report)) }
-  if not @notes.pairs().is_empty() { lines.push(narration.notes(@notes)) }
-  lines.join("\n")
-}
+pub fn Game.map(self) -> Text { show_map(@field.playground, @notes, @reports) }
