@@ -1,5 +1,5 @@
 // One game: what the player has done so far, and the answer to each command.
-part secrecy
+part game_proofs
 
 import ./coach { Hint }
 import ./command { Command, Mistake, bad_kick_number }
@@ -10,7 +10,6 @@ import ./grid { Ball }
 import ./joins { Joins }
 import ./narration
 import ./playground { KickNumber, Playground, Report }
-import ./replay { Replay }
 import ./screens { show_check, show_map, show_plan, show_replay }
 
 pub type Game {
@@ -167,38 +166,10 @@ fn Game.onward_kick(self, number: KickNumber) -> Ball {
     else fail Mistake { advice: narration.unknown_direction(number, report) }
 }
 
-// Following a kick prints and does just what typing the new kick would. Nothing calls this.
-pub fn following_is_typing(
-  edit a: Game,
-  edit b: Game,
-  number: KickNumber,
-  kick: Ball,
-) -> ProofOnly<Bool> fails nothing {
-  proved require identical(a, b), a.kick_asked(:follow(number)) == kick
-
-  claim result
-
-  followed = a.answer(:follow(number))
-  typed = b.answer(:kick(kick))
-  proof_only(followed == typed and identical(a, b))
-}
-
 fn Game.hint(self) -> Hint {
   claim coach.is_true(result, @field.playground, @field.secrets().joins)
 
   coach.hint(@field.playground, @reports, @notes)
-}
-
-// When one of a game's kicks clashes, at least one of the listed notes really is wrong.
-pub proof fn clashes_list_a_wrong_note(game: Game, report: Report) {
-  require game.reports.has(report)
-
-  claim if Replay(game.field.playground, game.notes, report) returns replay
-      and replay.verdict is :clashes(suspects) {
-    any (edge, link) in suspects {
-      game.notes.links[edge] == link and game.field.secrets().joins.links[edge] != link
-    }
-  }
 }
 
 fn Game.shoot(edit self, kick: Ball) -> Text {

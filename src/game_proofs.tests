@@ -2,7 +2,8 @@ import ./grid { ball }
 import ./joins { Link }
 import ./samples { klein_bottle, yard }
 
-// This is one case of what secrecy.stet proves, and shows that its conditions can be met.
+// This is one case of what `answers_ignore_the_secrets` proves, and shows that its conditions can
+// be met.
 test "two fields whose joins differ answer alike, until a kick tells them apart" {
   var joins = klein_bottle()
   joins.join(0, Link { partner: 3, twist: :mirrored })
