@@ -33,16 +33,20 @@ pub fn Game.new(take field: Field) -> Game {
 
 // Returns the text to print. It uses no port, so that text is all that a command can tell the
 // player.
+//
+// Three claims spell out words that the player has to see. If they took those from narration.stet,
+// they'd still hold when it lost the words or printed them at the wrong time.
 pub fn Game.play(edit self, command: Command) -> Text uses nothing {
   spec asked = old @kick_asked(command)
 
-  // The joins stay fixed, and they're only taken out when the game ends.
+  // Every command: the joins stay fixed, and they're only taken out when the game ends, which takes
+  // giving up or a shot from a spot.
   claim identical(@field, old @field)
   claim if not @is_over { Field.secrets never called }
-
-  // Only giving up or a shot from a spot ends the game. Only a shot from elsewhere, a replay of a
-  // kick that wasn't taken or a `follow` with no kick to take is refused, and that costs nothing.
   claim @is_over == (old @is_over or ends_the_game(@field.playground, command))
+
+  // Refusals: only a shot from elsewhere, a `follow` with no kick to take or a replay of a kick
+  // that wasn't taken is refused, and that costs nothing.
   claim fails == match command {
     :shoot(kick) => not @field.playground.spots.has(kick.square)
     :follow(_) => asked is none
@@ -52,15 +56,16 @@ pub fn Game.play(edit self, command: Command) -> Text uses nothing {
 
   claim if fails { identical(self, old self) }
 
-  // The reports are those of the kicks that the player asked for, and no others.
+  // `kick` and `follow`: the reports are those of the kicks that were asked for, and no others.
   claim @reports
     == if asked is some(kick) { old @reports + [@field.practice(kick)] } else { old @reports }
   claim if asked is some(kick) {
     succeeds and result == narration.report(@reports.size, @field.practice(kick))
   }
 
-  // A followed kick starts where the earlier one was heard to stop, on the ball's real heading. One
-  // that was taken is only refused while the reports leave that heading in doubt.
+  // `follow`: the new kick starts where the earlier one was heard to stop, on the ball's real
+  // heading. A kick that was taken is only refused while the reports leave that heading in doubt,
+  // and then the advice says what would help.
   claim if command is :follow(number) and 1 <= number <= old @reports.size {
     earlier = (old @reports)[number - 1]
     if asked is some(kick) {
@@ -71,30 +76,28 @@ pub fn Game.play(edit self, command: Command) -> Text uses nothing {
     }
   }
 
-  // That refusal always says what would help, for the kick that was asked for.
   claim if command is :follow(number)
       and 1 <= number <= old @reports.size
       and fails Mistake { advice } {
     advice.ends_with("Take a different kick, and then try: follow {number}")
   }
 
-  // The player's notes only change when they say so.
+  // `join` and `unjoin`: the player's notes only change when they say so.
   claim if command is not :join(_, _) | :unjoin(_) { @notes == old @notes }
   claim if command is :join(edge, link) { @notes.is_after_joining(old @notes, edge, link) }
   claim if command is :unjoin(edge) { @notes.is_after_unjoining(old @notes, edge) }
 
-  // A replay or a check changes nothing, so it counts as neither a kick nor a hint.
+  // `replay` and `check`: they change nothing, so they count as neither a kick nor a hint.
   claim if command is :replay(_) | :check { identical(self, old self) }
 
-  // The hint that's printed is the one that's proved true.
-  claim if command is :hint { succeeds and result == narration.hint(@hint()) }
-
-  // A plan shows a goal just when the shot scores by the player's notes, and a promised goal has a
-  // warning just when it doesn't. So the player reads one or the other, and never both.
+  // `plan`: it shows a goal just when the shot scores by the player's notes.
   claim if command is :plan(kick) {
     succeeds and result.ends_with("it rolls into the goal.") == @scores_by_notes(kick)
   }
 
+  // `hint`: the one that's printed is the one that's proved true. A promised goal has a warning
+  // just when its plan shows no goal, so the player reads one or the other, and never both.
+  claim if command is :hint { succeeds and result == narration.hint(@hint()) }
   claim if command is :hint and @hint() is :shoot(kick, _) {
     warning = "A plan won't show that goal, but it scores with any joins that fit your kicks."
     succeeds and result.ends_with(warning) != @scores_by_notes(kick)
