@@ -1,20 +1,48 @@
 // Works out what the practice kicks have shown, by trying every way to join the edges. There are at
 // most 30,240. Nothing here can see a field's real joins.
+//
+// First comes the sifting, then the kicks that a hint names, and last where `follow` starts from.
 import ./grid { Ball, Edge, max_edges }
 import ./joins { Joins, Link }
 import ./playground { Playground, Report }
-
-// These joins are complete, and would have given exactly these reports.
-pub spec fn explains(joins: Joins, playground: Playground, reports: [Report]) -> Bool {
-  joins.level == playground.level and joins.is_complete() and every report in reports {
-    joins.level.has(report.kick.square) and playground.practice(joins, report.kick) == report
-  }
-}
 
 // These joins would have given this report.
 spec fn gives(joins: Joins, playground: Playground, report: Report) -> Bool {
   joins.level.has(report.kick.square) and playground.practice(joins, report.kick) == report
 }
+
+// These joins are complete, and would have given exactly these reports.
+pub spec fn explains(joins: Joins, playground: Playground, reports: [Report]) -> Bool {
+  joins.level == playground.level
+    and joins.is_complete()
+    and every report in reports { gives(joins, playground, report) }
+}
+
+// These joins would have given the reports at all of these positions, apart from the spared one.
+pub spec fn gives_all(
+  joins: Joins,
+  playground: Playground,
+  reports: [Report],
+  positions: [Int],
+  spared: Int?,
+) -> Bool {
+  every at in positions {
+    at == spared or (0 <= at < reports.size and gives(joins, playground, reports[at]))
+  }
+}
+
+// Joins that the reports rule out. `misfit` is the position of the oldest report that does so.
+pub data Reject { joins: Joins, misfit: Int }
+
+spec fn Reject.is_sound(self, playground: Playground, reports: [Report]) -> Bool {
+  @joins.level == playground.level
+    and @joins.is_complete()
+    and 0 <= @misfit < reports.size
+    and not gives(@joins, playground, reports[@misfit])
+    and every at in 0..@misfit { gives(@joins, playground, reports[at]) }
+}
+
+pub data Sifted { possible: List<Joins>, rejects: List<Reject> }
 
 // Returns all the joins that the field might have, as far as the reports show.
 pub fn candidates(playground: Playground, reports: [Report]) -> List<Joins> {
@@ -26,6 +54,134 @@ pub fn candidates(playground: Playground, reports: [Report]) -> List<Joins> {
   }
 
   sift(playground, reports).possible
+}
+
+// Sorts every way to join the edges by whether it fits the reports.
+pub fn sift(playground: Playground, reports: [Report]) -> Sifted {
+  require every report in reports { playground.level.has(report.kick.square) }
+
+  claim every joins in result.possible { explains(joins, playground, reports) }
+  claim every reject in result.rejects { reject.is_sound(playground, reports) }
+  claim every joins: Joins {
+    if explains(joins, playground, reports) { result.possible.has(joins) }
+  }
+
+  claim every joins: Joins {
+    if joins.level == playground.level and joins.is_complete() {
+      result.possible.has(joins) or any reject in result.rejects { reject.joins == joins }
+    }
+  }
+
+  all = completions(Joins.empty(playground.level))
+  var possible = List<Joins>(), rejects = List<Reject>()
+  for done, joins in all {
+    invariant every at in 0..done {
+      possible.has(all[at]) or any reject in rejects { reject.joins == all[at] }
+    }
+
+    match reports.find_where(report => playground.practice(joins, report.kick) != report) {
+      some(misfit) => rejects.push(Reject { joins, misfit })
+      none => possible.push(joins)
+    }
+  }
+
+  Sifted { possible, rejects }
+}
+
+spec fn completes(full: Joins, partial: Joins) -> Bool {
+  full.level == partial.level and full.is_complete() and every edge in 0..max_edges {
+    partial.links[edge] is none or partial.links[edge] == full.links[edge]
+  }
+}
+
+// Returns every way to join the edges that are still free.
+fn completions(partial: Joins) -> List<Joins> {
+  claim every full in result { full.level == partial.level and full.is_complete() }
+  claim every full: Joins {
+    if completes(full, partial) { result.has(full) }
+  }
+
+  count = partial.level.edge_count()
+  edge = partial.links[..count].find_where(link => link is none) else return [partial]
+  var found = List<Joins>()
+  for partner in 0..count {
+    invariant every full: Joins {
+      if completes(full, partial) and full.links[edge] is some(link) and link.partner < partner {
+        found.has(full)
+      }
+    }
+
+    if partner == edge or partial.links[partner] is not none { continue }
+    found += completions(with_join(partial, edge, Link { partner, twist: :plain }))
+    found += completions(with_join(partial, edge, Link { partner, twist: :mirrored }))
+  }
+
+  found
+}
+
+fn with_join(partial: Joins, edge: Edge, link: Link) -> Joins {
+  require edge != link.partner,
+    edge < partial.level.edge_count(),
+    link.partner < partial.level.edge_count()
+  require partial.links[edge] is none, partial.links[link.partner] is none
+
+  claim result.level == partial.level
+  claim every full: Joins {
+    if completes(full, partial) and full.links[edge] == link { completes(full, result) }
+  }
+
+  var joins = partial
+  joins.join(edge, link)
+  joins
+}
+
+// Returns the positions of the reports that are needed to rule out all of these rivals, oldest
+// first. They're the ones that remain after going from the newest to the oldest, and dropping each
+// that the rest can do without.
+//
+// Trying each drop would sift the joins again for every report. But a report has to stay only if
+// it's the oldest misfit of a rival that fits the newer ones that stayed, so this goes straight
+// from one that stays to the next.
+pub fn needed_reports(playground: Playground, reports: [Report], rivals: [Reject]) -> List<Int> {
+  proved require every rival in rivals { rival.is_sound(playground, reports) }
+
+  claim every at in result { 0 <= at < reports.size }
+  claim every at in 1..result.size { result[at - 1] < result[at] }
+
+  // They're enough, and each is the only one of them that rules out some rival.
+  claim every rival in rivals {
+    not gives_all(rival.joins, playground, reports, result, none)
+  }
+
+  claim every spared in result {
+    any rival in rivals { gives_all(rival.joins, playground, reports, result, spared) }
+  }
+
+  var needed = List<Int>(), left = copy rivals
+  loop {
+    invariant every at in needed { 0 <= at < reports.size }
+    invariant every at in 1..needed.size { needed[at - 1] < needed[at] }
+    invariant every rival in left { rivals.has(rival) and rival.is_sound(playground, reports) }
+    invariant every rival in left {
+      every at in needed { rival.misfit < at }
+    }
+
+    invariant every rival in left { gives_all(rival.joins, playground, reports, needed, none) }
+    invariant every rival in rivals {
+      left.has(rival) or not gives_all(rival.joins, playground, reports, needed, none)
+    }
+
+    invariant every spared in needed {
+      any rival in rivals {
+        rival.misfit == spared and gives_all(rival.joins, playground, reports, needed, spared)
+      }
+    }
+
+    newest = left.max_by(rival => rival.misfit)?.misfit else return needed
+    needed.insert(0, newest)
+    report = reports[newest]
+    left.retain(rival => playground.practice(rival.joins, report.kick) == report)
+  }
 }
 
 // Returns the ball as this report's kick left it, or none if the reports don't show which way it
@@ -80,158 +236,4 @@ fn shared_end(possible: [Joins], kick: Ball) -> Ball? {
   example = possible.first() else panic("the real joins always fit the reports")
   end = example.practice_end(kick)
   if possible.all(joins => joins.practice_end(kick) == end) { end } else { none }
-}
-
-// Joins that the reports rule out. `misfit` is the position of the oldest report that does so.
-pub data Reject { joins: Joins, misfit: Int }
-
-spec fn Reject.is_sound(self, playground: Playground, reports: [Report]) -> Bool {
-  @joins.level == playground.level
-    and @joins.is_complete()
-    and 0 <= @misfit < reports.size
-    and not gives(@joins, playground, reports[@misfit])
-    and every at in 0..@misfit { gives(@joins, playground, reports[at]) }
-}
-
-pub data Sifted { possible: List<Joins>, rejects: List<Reject> }
-
-// Sorts every way to join the edges by whether it fits the reports.
-pub fn sift(playground: Playground, reports: [Report]) -> Sifted {
-  require every report in reports { playground.level.has(report.kick.square) }
-
-  claim every joins in result.possible { explains(joins, playground, reports) }
-  claim every reject in result.rejects { reject.is_sound(playground, reports) }
-  claim every joins: Joins {
-    if explains(joins, playground, reports) { result.possible.has(joins) }
-  }
-
-  claim every joins: Joins {
-    if joins.level == playground.level and joins.is_complete() {
-      result.possible.has(joins) or any reject in result.rejects { reject.joins == joins }
-    }
-  }
-
-  all = completions(Joins.empty(playground.level))
-  var possible = List<Joins>(), rejects = List<Reject>()
-  for done, joins in all {
-    invariant every at in 0..done {
-      possible.has(all[at]) or any reject in rejects { reject.joins == all[at] }
-    }
-
-    match reports.find_where(report => playground.practice(joins, report.kick) != report) {
-      some(misfit) => rejects.push(Reject { joins, misfit })
-      none => possible.push(joins)
-    }
-  }
-
-  Sifted { possible, rejects }
-}
-
-// Returns the positions of the reports that are needed to rule out all of these rivals, oldest
-// first. They're the ones that remain after going from the newest to the oldest, and dropping each
-// that the rest can do without.
-//
-// Trying each drop would sift the joins again for every report. But a report has to stay only if
-// it's the oldest misfit of a rival that fits the newer ones that stayed, so this goes straight
-// from one that stays to the next.
-pub fn needed_reports(playground: Playground, reports: [Report], rivals: [Reject]) -> List<Int> {
-  proved require every rival in rivals { rival.is_sound(playground, reports) }
-
-  claim every at in result { 0 <= at < reports.size }
-  claim every at in 1..result.size { result[at - 1] < result[at] }
-
-  // They're enough, and each is the only one of them that rules out some rival.
-  claim every rival in rivals {
-    not gives_all(rival.joins, playground, reports, result, none)
-  }
-
-  claim every spared in result {
-    any rival in rivals { gives_all(rival.joins, playground, reports, result, spared) }
-  }
-
-  var needed = List<Int>(), left = copy rivals
-  loop {
-    invariant every at in needed { 0 <= at < reports.size }
-    invariant every at in 1..needed.size { needed[at - 1] < needed[at] }
-    invariant every rival in left { rivals.has(rival) and rival.is_sound(playground, reports) }
-    invariant every rival in left {
-      every at in needed { rival.misfit < at }
-    }
-
-    invariant every rival in left { gives_all(rival.joins, playground, reports, needed, none) }
-    invariant every rival in rivals {
-      left.has(rival) or not gives_all(rival.joins, playground, reports, needed, none)
-    }
-
-    invariant every spared in needed {
-      any rival in rivals {
-        rival.misfit == spared and gives_all(rival.joins, playground, reports, needed, spared)
-      }
-    }
-
-    newest = left.max_by(rival => rival.misfit)?.misfit else return needed
-    needed.insert(0, newest)
-    report = reports[newest]
-    left.retain(rival => playground.practice(rival.joins, report.kick) == report)
-  }
-}
-
-// These joins would have given the reports at all of these positions, apart from the spared one.
-pub spec fn gives_all(
-  joins: Joins,
-  playground: Playground,
-  reports: [Report],
-  positions: [Int],
-  spared: Int?,
-) -> Bool {
-  every at in positions {
-    at == spared or (0 <= at < reports.size and gives(joins, playground, reports[at]))
-  }
-}
-
-spec fn completes(full: Joins, partial: Joins) -> Bool {
-  full.level == partial.level and full.is_complete() and every edge in 0..max_edges {
-    partial.links[edge] is none or partial.links[edge] == full.links[edge]
-  }
-}
-
-// Returns every way to join the edges that are still free.
-fn completions(partial: Joins) -> List<Joins> {
-  claim every full in result { full.level == partial.level and full.is_complete() }
-  claim every full: Joins {
-    if completes(full, partial) { result.has(full) }
-  }
-
-  count = partial.level.edge_count()
-  edge = partial.links[..count].find_where(link => link is none) else return [partial]
-  var found = List<Joins>()
-  for partner in 0..count {
-    invariant every full: Joins {
-      if completes(full, partial) and full.links[edge] is some(link) and link.partner < partner {
-        found.has(full)
-      }
-    }
-
-    if partner == edge or partial.links[partner] is not none { continue }
-    found += completions(with_join(partial, edge, Link { partner, twist: :plain }))
-    found += completions(with_join(partial, edge, Link { partner, twist: :mirrored }))
-  }
-
-  found
-}
-
-fn with_join(partial: Joins, edge: Edge, link: Link) -> Joins {
-  require edge != link.partner,
-    edge < partial.level.edge_count(),
-    link.partner < partial.level.edge_count()
-  require partial.links[edge] is none, partial.links[link.partner] is none
-
-  claim result.level == partial.level
-  claim every full: Joins {
-    if completes(full, partial) and full.links[edge] == link { completes(full, result) }
-  }
-
-  var joins = partial
-  joins.join(edge, link)
-  joins
 }

@@ -112,7 +112,7 @@ test "no shot is sure to score before the first practice kick" {
   }
 }
 
-// NOTES.md has an open question about such ties.
+// The other shot needn't go through one.
 test "where two scoring shots cross as many edges, the solution is one with a mirrored join" {
   (level, number) = each((Level.small, 508), (Level.large, 528), (Level.large, 595))
   field = Field.deal(level, u64(number))
