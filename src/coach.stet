@@ -4,15 +4,15 @@ import random
 import ./deduction { Sifted, candidates, explains, gives_all, needed_reports, sift }
 import ./grid { Ball, Edge, Heading }
 import ./joins { Joins, Link }
-import ./playground { Playground, Report }
+import ./playground { KickNumber, Playground, Report }
 
 // Practice kicks are compared on this many candidates, which keeps a hint quick.
 const sample_size = 200
 
-// `kicks` has the positions of the reports that show it, oldest first.
+// The numbers are those of the kicks that show it, oldest first.
 pub type Hint =
-  | ruled_out(Edge, Link, kicks: List<Int>)  // one of the player's notes can't be right
-  | certain(Edge, Link, kicks: List<Int>)    // a join that's missing from the notes
+  | ruled_out(Edge, Link, List<KickNumber>)  // one of the player's notes can't be right
+  | certain(Edge, Link, List<KickNumber>)    // a join that's missing from the notes
   | shoot(Ball, plan_scores: Bool)           // a sure goal, which the notes may not show
   | practice(Ball)
 
@@ -33,13 +33,13 @@ spec fn follows_from(
   hint: Hint,
   playground: Playground,
   reports: [Report],
-  kicks: [Int],
-  spared: Int?,
+  numbers: [KickNumber],
+  spared: KickNumber?,
 ) -> Bool {
   every joins: Joins {
     if joins.level == playground.level
         and joins.is_complete()
-        and gives_all(joins, playground, reports, kicks, spared) {
+        and gives_all(joins, playground, reports, numbers, spared) {
       is_true(hint, playground, joins)
     }
   }
@@ -56,11 +56,13 @@ pub fn hint(playground: Playground, reports: [Report], notes: Joins) -> Hint {
 
   // The kicks that it names were taken, and are named once each. They're enough by themselves, and
   // none is spare.
-  claim if result is :ruled_out(_, _, kicks) | :certain(_, _, kicks) {
-    (every at in kicks { 0 <= at < reports.size })
-      and (every at in 1..kicks.size { kicks[at - 1] < kicks[at] })
-      and follows_from(result, playground, reports, kicks, none)
-      and every spared in kicks { not follows_from(result, playground, reports, kicks, spared) }
+  claim if result is :ruled_out(_, _, numbers) | :certain(_, _, numbers) {
+    (every number in numbers { 1 <= number <= reports.size })
+      and (every at in 1..numbers.size { numbers[at - 1] < numbers[at] })
+      and follows_from(result, playground, reports, numbers, none)
+      and every spared in numbers {
+        not follows_from(result, playground, reports, numbers, spared)
+      }
   }
 
   // A promise says whether the player's notes show that goal too.
@@ -104,7 +106,7 @@ pub fn hint(playground: Playground, reports: [Report], notes: Joins) -> Hint {
 
 // Counts the practice kicks that the coach would take on these joins before being sure of a goal.
 // It's for the end of the game, when the joins are no longer secret.
-pub fn kicks_needed(playground: Playground, joins: Joins) -> Int {
+pub fn count_kicks_needed(playground: Playground, joins: Joins) -> Int {
   var reports = List<Report>()
   loop {
     possible = candidates(playground, reports)

@@ -7,11 +7,11 @@ fn expected_kicks(
   playground: Playground,
   reports: [Report],
   holds: fn(Joins) -> Bool,
-) -> List<Int> {
-  var left = List.filled_by(reports.size, at => at)
-  for dropped in reverse 0..reports.size {
-    rest = left.filter(at => at != dropped)
-    if candidates(playground, rest.map(at => reports[at])).all(holds) { left = rest }
+) -> List<KickNumber> {
+  var left = List.filled_by(reports.size, at => at + 1)
+  for dropped in reverse 1..=reports.size {
+    rest = left.filter(number => number != dropped)
+    if candidates(playground, rest.map(number => reports[number - 1])).all(holds) { left = rest }
   }
 
   left

@@ -4,7 +4,7 @@
 // First comes the sifting, then the kicks that a hint names, and last where `follow` starts from.
 import ./grid { Ball, Edge, max_edges }
 import ./joins { Joins, Link }
-import ./playground { Playground, Report }
+import ./playground { KickNumber, Playground, Report }
 
 // These joins would have given this report.
 spec fn gives(joins: Joins, playground: Playground, report: Report) -> Bool {
@@ -18,28 +18,29 @@ pub spec fn explains(joins: Joins, playground: Playground, reports: [Report]) ->
     and every report in reports { gives(joins, playground, report) }
 }
 
-// These joins would have given the reports at all of these positions, apart from the spared one.
+// These joins would have given the reports of all of these kicks, apart from the spared one.
 pub spec fn gives_all(
   joins: Joins,
   playground: Playground,
   reports: [Report],
-  positions: [Int],
-  spared: Int?,
+  numbers: [KickNumber],
+  spared: KickNumber?,
 ) -> Bool {
-  every at in positions {
-    at == spared or (0 <= at < reports.size and gives(joins, playground, reports[at]))
+  every number in numbers {
+    number == spared
+      or (1 <= number <= reports.size and gives(joins, playground, reports[number - 1]))
   }
 }
 
-// Joins that the reports rule out. `misfit` is the position of the oldest report that does so.
-pub data Reject { joins: Joins, misfit: Int }
+// Joins that the reports rule out. `misfit` is the oldest kick that does so.
+pub data Reject { joins: Joins, misfit: KickNumber }
 
 spec fn Reject.is_sound(self, playground: Playground, reports: [Report]) -> Bool {
   @joins.level == playground.level
     and @joins.is_complete()
-    and 0 <= @misfit < reports.size
-    and not gives(@joins, playground, reports[@misfit])
-    and every at in 0..@misfit { gives(@joins, playground, reports[at]) }
+    and 1 <= @misfit <= reports.size
+    and not gives(@joins, playground, reports[@misfit - 1])
+    and every at in 0..@misfit - 1 { gives(@joins, playground, reports[at]) }
 }
 
 pub data Sifted { possible: List<Joins>, rejects: List<Reject> }
@@ -80,7 +81,7 @@ pub fn sift(playground: Playground, reports: [Report]) -> Sifted {
     }
 
     match reports.find_where(report => playground.practice(joins, report.kick) != report) {
-      some(misfit) => rejects.push(Reject { joins, misfit })
+      some(at) => rejects.push(Reject { joins, misfit: at + 1 })
       none => possible.push(joins)
     }
   }
@@ -135,17 +136,21 @@ fn with_join(partial: Joins, edge: Edge, link: Link) -> Joins {
   joins
 }
 
-// Returns the positions of the reports that are needed to rule out all of these rivals, oldest
+// Returns the numbers of the reports that are needed to rule out all of these rivals, oldest
 // first. They're the ones that remain after going from the newest to the oldest, and dropping each
 // that the rest can do without.
 //
 // Trying each drop would sift the joins again for every report. But a report has to stay only if
 // it's the oldest misfit of a rival that fits the newer ones that stayed, so this goes straight
 // from one that stays to the next.
-pub fn needed_reports(playground: Playground, reports: [Report], rivals: [Reject]) -> List<Int> {
+pub fn needed_reports(
+  playground: Playground,
+  reports: [Report],
+  rivals: [Reject],
+) -> List<KickNumber> {
   proved require every rival in rivals { rival.is_sound(playground, reports) }
 
-  claim every at in result { 0 <= at < reports.size }
+  claim every number in result { 1 <= number <= reports.size }
   claim every at in 1..result.size { result[at - 1] < result[at] }
 
   // They're enough, and each is the only one of them that rules out some rival.
@@ -157,13 +162,13 @@ pub fn needed_reports(playground: Playground, reports: [Report], rivals: [Reject
     any rival in rivals { gives_all(rival.joins, playground, reports, result, spared) }
   }
 
-  var needed = List<Int>(), left = copy rivals
+  var needed = List<KickNumber>(), left = copy rivals
   loop {
-    invariant every at in needed { 0 <= at < reports.size }
+    invariant every number in needed { 1 <= number <= reports.size }
     invariant every at in 1..needed.size { needed[at - 1] < needed[at] }
     invariant every rival in left { rivals.has(rival) and rival.is_sound(playground, reports) }
     invariant every rival in left {
-      every at in needed { rival.misfit < at }
+      every number in needed { rival.misfit < number }
     }
 
     invariant every rival in left { gives_all(rival.joins, playground, reports, needed, none) }
@@ -179,7 +184,7 @@ pub fn needed_reports(playground: Playground, reports: [Report], rivals: [Reject
 
     newest = left.max_by(rival => rival.misfit)?.misfit else return needed
     needed.insert(0, newest)
-    report = reports[newest]
+    report = reports[newest - 1]
     left.retain(rival => playground.practice(rival.joins, report.kick) == report)
   }
 }

@@ -183,7 +183,7 @@ fn Game.shoot(edit self, kick: Ball) -> Text {
   @is_over = true
   secrets = @field.secrets()
   ending = finale.after_shot(@field.playground, secrets, @notes, @reports, kick)
-  par = coach.kicks_needed(@field.playground, secrets.joins)
+  par = coach.count_kicks_needed(@field.playground, secrets.joins)
   "{ending}\n\n{narration.tally(@reports.size, @hints, par)}"
 }
 

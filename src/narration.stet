@@ -106,10 +106,10 @@ pub fn not_a_spot(spots: [Square]) -> Text {
 
 pub fn hint(hint: Hint) -> Text {
   match hint {
-    :ruled_out(edge, link, kicks) =>
-      "Coach: {kicks_that(kicks, "rule")} out {join(edge, link)}. Try: unjoin {names.edge(edge)}"
-    :certain(edge, link, kicks) => {
-      reason = "{kicks_that(kicks, "leave")} {names.edge(edge)} only one choice"
+    :ruled_out(edge, link, numbers) =>
+      "Coach: {kicks_that(numbers, "rule")} out {join(edge, link)}. Try: unjoin {names.edge(edge)}"
+    :certain(edge, link, numbers) => {
+      reason = "{kicks_that(numbers, "leave")} {names.edge(edge)} only one choice"
       edges = "{names.edge(edge)} {names.edge(link.partner)}"
       "Coach: {reason}. Try: join {edges} {link.twist.name}"
     }
@@ -122,12 +122,12 @@ pub fn hint(hint: Hint) -> Text {
   }
 }
 
-// Gives "Kick 3 rules" or "Kicks 1, 2 and 3 rule", from the positions of their reports.
-fn kicks_that(kicks: [Int], verb: Str) -> Text {
-  numbers = kicks.map(at => "{at + 1}")
+// Gives "Kick 3 rules" or "Kicks 1, 2 and 3 rule".
+fn kicks_that(numbers: [KickNumber], verb: Str) -> Text {
   last = numbers.last() else panic("without a kick, any join is possible and none is certain")
   if numbers.size == 1 { return "Kick {last} {verb}s" }
-  "Kicks {numbers[..numbers.size - 1].join(", ")} and {last} {verb}"
+  earlier = numbers[..numbers.size - 1].map(number => "{number}").join(", ")
+  "Kicks {earlier} and {last} {verb}"
 }
 
 // One line for each wrap, numbered as in the drawing, and one if the ball hits a post. A ball that
@@ -150,8 +150,7 @@ pub fn journey(joins: Joins, path: [Ball]) -> List<Text> {
   lines
 }
 
-pub fn tally(kicks: Int, hints: Int, coach_kicks: Int) -> Text {
-  used =
-    "{kicks.with_noun("practice kick", "practice kicks")} and {hints.with_noun("hint", "hints")}"
-  "You used {used}. The coach needs {coach_kicks.with_noun("kick", "kicks")} here."
+pub fn tally(kick_count: Int, hint_count: Int, coach_kick_count: Int) -> Text {
+  used = "{kick_count.with_noun("practice kick")} and {hint_count.with_noun("hint")}"
+  "You used {used}. The coach needs {coach_kick_count.with_noun("kick")} here."
 }
