@@ -71,7 +71,7 @@ fn show(
 // Names the edges that a practice kick left and came back by.
 fn route(joins: Joins, kick: Ball) -> Text {
   wraps = joins.crossings(joins.practice_path(kick))
-    .map(((edge, link)) => { "{names.edge(edge)} to {names.edge(link.partner)}" })
+    .map(crossing => "{names.edge(crossing.edge)} to {names.edge(crossing.link.partner)}")
 
   if wraps.is_empty() { "no edge" } else { wraps.join(", ") }
 }

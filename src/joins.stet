@@ -146,21 +146,25 @@ pub fn Joins.practice_end(self, kick: Ball) -> Ball {
   @practice_path(kick)[@level.roll]
 }
 
-// Lists the joins that a path went through, in order, each by the edge that the ball left by.
-pub fn Joins.crossings(self, path: [Ball]) -> List<(Edge, Link)> {
+// One step through a join. The ball goes out by `edge`, and comes in by its partner.
+pub data Crossing { edge: Edge, link: Link, from: Ball, to: Ball }
+
+// Lists the joins that a path went through, in order.
+pub fn Joins.crossings(self, path: [Ball]) -> List<Crossing> {
   require every ball in path { @level.has(ball.square) }
 
-  claim every (edge, link) in result { @links[edge] == link }
+  claim every crossing in result { @links[crossing.edge] == crossing.link }
   claim every at in 0..path.size - 1 {
     if @level.ahead(path[at]) is :edge(exit) {
-      any (edge, _) in result { edge == exit.edge }
+      any crossing in result { crossing.edge == exit.edge }
     }
   }
 
-  var crossings = List<(Edge, Link)>()
+  var crossings = List<Crossing>()
   for at in 1..path.size {
     :edge(exit) = @level.ahead(path[at - 1]) else continue
-    crossings.push((exit.edge, @links[exit.edge] else panic("the ball went through this edge")))
+    link = @links[exit.edge] else panic("the ball went through this edge")
+    crossings.push(Crossing { edge: exit.edge, link, from: path[at - 1], to: path[at] })
   }
 
   crossings

@@ -1,7 +1,7 @@
 // Puts the game into words.
 import ./coach { Hint }
 import ./grid { Ball, Edge, Level, Square }
-import ./joins { Joins, Link }
+import ./joins { Crossing, Joins, Link }
 import ./names
 import ./playground { Child, Ending, KickNumber, Report }
 import ./replay { Replay, Verdict }
@@ -134,12 +134,11 @@ fn kicks_that(numbers: [KickNumber], verb: Str) -> Text {
 // hits one only ever rolls between two posts, so it has no wraps.
 pub fn journey(joins: Joins, path: [Ball]) -> List<Text> {
   var lines = List<Text>()
-  for at in 1..path.size {
-    :edge(exit) = joins.level.ahead(path[at - 1]) else continue
-    link = joins.links[exit.edge] else panic("the ball went through this edge")
+  for crossing in joins.crossings(path) {
+    Crossing { edge, link, from, to } = crossing
     number = "{lines.size + 1}".pad_start(3)
-    out = "out by {names.edge(exit.edge)} from {names.square(path[at - 1].square)}"
-    back = "in by {names.edge(link.partner)} at {names.kick(path[at])}"
+    out = "out by {names.edge(edge)} from {names.square(from.square)}"
+    back = "in by {names.edge(link.partner)} at {names.kick(to)}"
     lines.push("{number}  {out}, {back}{if link.twist == :mirrored { " (mirrored)" } else { "" }}")
   }
 

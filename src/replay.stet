@@ -1,7 +1,7 @@
 // Rolls a practice kick again by the player's notes, and compares that with what they heard.
 // Nothing here can see a field's real joins.
 import ./grid { Ball, Edge, Square }
-import ./joins { Joins, Link, stays_stuck }
+import ./joins { Crossing, Joins, Link, stays_stuck }
 import ./playground { Child, Playground, Report }
 
 pub type Finish = stopped(Square) | unjoined(Edge, squares_left: Int)
@@ -163,10 +163,11 @@ pub fn notes_used(notes: Joins, path: [Ball]) -> List<(Edge, Link)> {
 
   crossings = notes.crossings(path)
   used = notes.pairs().filter(((edge, link)) => {
-    crossings.any(((left_by, _)) => left_by == edge or left_by == link.partner)
+    crossings.any(crossing => crossing.edge == edge or crossing.edge == link.partner)
   })
 
-  prove every (left_by, link) in crossings {
+  prove every crossing in crossings {
+    Crossing { edge: left_by, link, .. } = crossing
     if left_by < link.partner {
       used.has((left_by, link))
     } else {
