@@ -1,5 +1,6 @@
 // The end of the game, which draws the shot and reveals the joins, and where the practice kicks
 // went.
+import ./coach
 import ./field { Secrets }
 import ./grid { Ball, Edge }
 import ./joins { Joins, Link }
@@ -8,16 +9,19 @@ import ./narration
 import ./playground { Playground, Report, Shot }
 import ./screens { show_path }
 
-pub fn after_shot(
-  playground: Playground,
+// A game that's over.
+pub data Finale {
+  playground: read Playground,
   secrets: Secrets,
   notes: Joins,
   reports: [Report],
-  kick: Ball,
-) -> Text {
-  shot = playground.shoot(secrets.joins, kick)
-  wraps = shot.wraps(playground.level).with_noun("time", "times")
-  answer = "A scoring shot was {names.kick(secrets.solution)}."
+  hint_count: Int,
+}
+
+pub fn Finale.after_shot(self, kick: Ball) -> Text {
+  shot = @playground.shoot(@secrets.joins, kick)
+  wraps = shot.wraps(@playground.level).with_noun("time", "times")
+  answer = "A scoring shot was {names.kick(@secrets.solution)}."
   verdict = match shot.ending {
     :goal => "GOAL! The ball wraps around the world {wraps}, and rolls in."
     :blocked(child) =>
@@ -26,42 +30,25 @@ pub fn after_shot(
     :unjoined(_) => panic("a field's joins are complete")
   }
 
-  show(playground, secrets.joins, notes, reports, shot, verdict)
+  coach_kick_count = coach.count_kicks_needed(@playground, @secrets.joins)
+  "{@show(shot, verdict)}\n\n{narration.tally(@reports.size, @hint_count, coach_kick_count)}"
 }
 
-pub fn after_giving_up(
-  playground: Playground,
-  secrets: Secrets,
-  notes: Joins,
-  reports: [Report],
-) -> Text {
-  shot = playground.shoot(secrets.joins, secrets.solution)
-  show(
-    playground,
-    secrets.joins,
-    notes,
-    reports,
-    shot,
-    "This shot would have scored: {names.kick(secrets.solution)}.",
-  )
+pub fn Finale.after_giving_up(self) -> Text {
+  shot = @playground.shoot(@secrets.joins, @secrets.solution)
+  @show(shot, "This shot would have scored: {names.kick(@secrets.solution)}.")
 }
 
-fn show(
-  playground: Playground,
-  joins: Joins,
-  notes: Joins,
-  reports: [Report],
-  shot: Shot,
-  verdict: Str,
-) -> Text {
-  var lines: List<Text> = [show_path(playground, joins, shot.path)]
+fn Finale.show(self, shot: Shot, verdict: Str) -> Text {
+  joins = @secrets.joins
+  var lines: List<Text> = [show_path(@playground, joins, shot.path)]
   lines.push("\n{verdict}\n\nThe joins were:")
   for (edge, link) in joins.pairs() {
-    lines.push("  {narration.join(edge, link).pad_end(27)}{mark(notes, edge, link)}")
+    lines.push("  {narration.join(edge, link).pad_end(27)}{mark(@notes, edge, link)}")
   }
 
-  if not reports.is_empty() { lines.push("\nYour practice kicks went through:") }
-  for at, report in reports {
+  if not @reports.is_empty() { lines.push("\nYour practice kicks went through:") }
+  for at, report in @reports {
     lines.push("  Kick {at + 1}, {names.kick(report.kick)}: {route(joins, report.kick)}")
   }
 

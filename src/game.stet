@@ -5,7 +5,7 @@ import ./coach { Hint }
 import ./command { Command, Mistake, bad_kick_number }
 import ./deduction
 import ./field { Field }
-import ./finale
+import ./finale { Finale }
 import ./grid { Ball }
 import ./joins { Joins }
 import ./narration
@@ -126,7 +126,7 @@ pub fn Game.play(edit self, command: Command) -> Text uses nothing {
     :help => narration.help(@field.playground.level)
     :quit => {
       @is_over = true
-      finale.after_giving_up(@field.playground, @field.secrets(), @notes, @reports)
+      @finale().after_giving_up()
     }
   }
 }
@@ -181,10 +181,18 @@ fn Game.shoot(edit self, kick: Ball) -> Text {
   }
 
   @is_over = true
-  secrets = @field.secrets()
-  ending = finale.after_shot(@field.playground, secrets, @notes, @reports, kick)
-  par = coach.count_kicks_needed(@field.playground, secrets.joins)
-  "{ending}\n\n{narration.tally(@reports.size, @hints, par)}"
+  @finale().after_shot(kick)
+}
+
+// This takes out the secrets, so it's only for a game that's over.
+fn Game.finale(self) -> Finale {
+  Finale {
+    playground: @field.playground,
+    secrets: @field.secrets(),
+    notes: @notes,
+    reports: @reports,
+    hint_count: @hints,
+  }
 }
 
 pub fn Game.map(self) -> Text { show_map(@field.playground, @notes, @reports) }
