@@ -21,11 +21,11 @@ Kicks and shots:
 - A post stands where two edges meet, and a ball that hits it bounces straight back.
 - A ball that stops just after an edge or a post was rolling in the direction that it came away in.
 - A kick's number is typed in digits, and may be that of any kick that's been taken. So `01` is kick 1, and is printed as 1, while `+1` is refused. A bad number gets one line of advice.
-- Only defenders stop a shot. One that meets neither a defender nor the goal misses when it's back at its start, on the same heading.
+- A shot has gone all the way around when it's back at its start, on the same heading.
 
 Fields:
 - The same level and number always give the same field.
-- A scoring shot goes through at least 2, 3 or 4 edges, by level, and the shortest one goes through a mirrored join. The shortest is the one through the fewest edges, which the game names after a miss. Another shot that ties with it needn't be mirrored (small 508, `shoot e3 ne`), and a lucky shot may score without the right twists (small 14, `e2 nw`).
+- A field's answer, which the game names after a miss, is a scoring shot through the fewest edges. Another shot that ties with it needn't go through a mirrored join (small 508, `shoot e3 ne`), and a lucky shot may score without the right twists (small 14, `e2 nw`).
 
 The player's notes:
 - Noting a join drops any earlier notes on its two edges.

@@ -1,90 +1,135 @@
 # Football Without Edges
 
-A terminal puzzle. Each colored edge of the playground is secretly joined to another, sometimes with a mirror twist, so the ball never goes out. A practice kick tells you only which children the ball passes and where it stops. Work out the joins, and then score with one shot that wraps around the world.
+This is a puzzle for the terminal. Each colored edge of a playground is secretly joined to another, so a ball that rolls out by one comes back in by its partner. You take practice kicks, and hear only which children the ball passes and where it stops. From that you work out the joins, and then you have one shot to score by wrapping the ball around the world.
 
     stet build
     tmp/main                           # a random medium field
     tmp/main --level small --field 1   # the levels are small, medium and large
 
-It reads and prints whole lines, and needs a UTF-8 terminal that's 80 columns wide.
+The game reads and prints whole lines, and needs a UTF-8 terminal that's 80 columns wide.
 
+## A short game
+Small field 1 opens with the help and this map. Below, you type what follows each `>`.
+
+```
+                red            blue
+           a   b   c   d   e   f   g   h
+         o═══════════════o═══════════════o
+      1  ║NED  ·   ·  [G]  ·  Fay  ·  Sue║
+         ║                               ║
+      2  ║ ·   ·   ·   ·   ·  ( ) ( )  · ║
+ teal    ║                               ║  green
+      3  ║ ·   ·   ·  Ben  ·  OLI Cal  · ║
+         ║                               ║
+      4  ║IVY  ·   ·  Max  ·  ( ) ( )  · ║
+         o═══════════════o═══════════════o
+               pink            gold
+[G] goal   ( ) shooting spot   o post   Defenders' names are in CAPITALS.
+```
+
+Start by kicking the ball south from f4, over the gold edge.
+
+```
+> kick f4 s
+Kick 1, f4 s: passes Fay, OLI, Fay, OLI, Fay, and stops at f1.
+```
+
+The children show where the ball came back. Fay stands at f1 and OLI at f3, so it came in by the blue edge and rolled down column f again. That means gold is joined to blue.
+
+Now look at where along each edge it crossed. A ball that rolls south has east on its left. This one left by the third square from the post on its left, and came back by the third square from the post on its left. A join like that is *plain*. Note it, and try the pink edge.
+
+```
+> join gold blue
+Your joins: blue and gold, plain.
+> kick a4 s
+Kick 2, a4 s: passes Ben, Max, NED, IVY, and stops at d1.
+```
+
+Ben and Max are in column d, so the ball came in by red, at d1. It left beside the post on its right, but came back beside the post on its left. A join that swaps left and right like this is *mirrored*, and it swaps the slant of a diagonal kick too. Note that, check your notes against your kicks, and ask the coach for a shot.
+
+```
+> join pink red mirrored
+Your joins: red and pink, mirrored; blue and gold, plain.
+> check
+Kick 1 fits your joins.
+Kick 2 fits your joins.
+> hint
+Coach: You've heard enough to be sure of a goal. Try: shoot f4 sw
+> shoot f4 sw
+                red            blue
+           a   b   c   d   e   f   g   h
+         o═══════════2═══o═══1═══════════o
+      1  ║NED  ·   ·  [G]  ↙  Fay  ·  Sue║
+         ║               /               ║
+      2  ║ ·   ·   ·   ↙   ·  ( ) ( )  · ║
+ teal    ║           /                   ║  green
+      3  ║ ·   ·   ↙  Ben  ·  OLI Cal  · ║
+         ║       /                       ║
+      4  ║IVY  ↙   ·  Max  ·  (↙) ( )  · ║
+         o═══2═══════════o═══1═══════════o
+               pink            gold
+  1  out by gold from f4, in by blue at e1 sw
+  2  out by pink from b4, in by red at d1 se (mirrored)
+
+GOAL! The ball wraps around the world 2 times, and rolls in.
+
+The joins were:
+  red and pink, mirrored     (you had it)
+  blue and gold, plain       (you had it)
+  green and teal, mirrored   (not noted)
+
+Your practice kicks went through:
+  Kick 1, f4 s: gold to blue, gold to blue, gold to blue
+  Kick 2, a4 s: pink to red, pink to red, pink to red
+
+You used 2 practice kicks and 1 hint. The coach needs 2 kicks here.
+```
+
+## Commands
 | Command | What it does |
 |-|-|
 | `kick c3 ne` | Takes a practice kick from any square, in one of eight directions. It rolls 9, 17 or 21 squares, by level. |
-| `follow 2` | Takes a new practice kick from where kick 2 stopped, the way that the ball was rolling. If your kicks don't show yet which way that was, it says so and takes no kick. A different kick can settle that, but noting joins can't. |
+| `follow 2` | Takes a new practice kick from where kick 2 stopped, the way that the ball was rolling. If all of your kicks together don't show yet which way that was, it takes no kick, and tells you that a different kick can settle it but noting joins can't. |
 | `join red blue`, `join red blue mirrored`, `unjoin red` | Keeps your notes on the joins. |
 | `replay 2` | Rolls practice kick 2 again by your notes, and says whether it fits them, is open at an edge with no note, or clashes. |
-| `check` | Gives that verdict for every kick, and lists any notes that no kick tests. |
+| `check` | Gives that verdict for every kick, and then lists any notes that no kick tests. |
 | `plan c3 ne` | Draws a shot from any square, going by your notes. |
-| `shoot f4 sw` | Takes your one shot, from a `( )` spot, and then draws its path and reveals the joins. |
-| `hint` | Asks the coach, who corrects a note, gives a join or a shot that's certain, or suggests a kick. A hint about a note or a join names the kicks that show it. One that promises a goal warns you if `plan` won't show it. |
+| `shoot f4 sw` | Takes your one shot, from a `( )` spot, and then draws its path and reveals the joins. The ball rolls until it scores, meets a defender or has gone all the way around. |
+| `hint` | Asks the coach, who corrects a note, gives a join or a shot that's certain, or suggests a kick. A hint about a note or a join names the kicks that show it. |
 | `map`, `help`, `quit` | Shows the playground and your kicks, explains the rules, or gives up. |
 
-Here is `shoot f4 sw` on small field 1. Matching numbers mark where the ball left and came back. Where a path meets itself you'll see `+` or `X`, or `*` on an edge.
-
-                    red            blue
-               a   b   c   d   e   f   g   h
-             o═══════════2═══o═══1═══════════o
-          1  ║NED  ·   ·  [G]  ↙  Fay  ·  Sue║
-             ║               /               ║
-          2  ║ ·   ·   ·   ↙   ·  ( ) ( )  · ║
-     teal    ║           /                   ║  green
-          3  ║ ·   ·   ↙  Ben  ·  OLI Cal  · ║
-             ║       /                       ║
-          4  ║IVY  ↙   ·  Max  ·  (↙) ( )  · ║
-             o═══2═══════════o═══1═══════════o
-                   pink            gold
-
-The ending also lists the edges that each of your practice kicks really went through.
+In a drawing, matching numbers mark where the ball left and came back. Where a path meets itself you'll see `+` or `X`, or `*` on an edge.
 
 ## What's proved
-The joins and the ball:
-- Every edge of a field has exactly one partner, which is another edge, and they agree on the twist. A step always leaves the ball on the playground.
+These are the promises of SPEC.md.
+- Every edge has exactly one partner, which is another edge with the same twist, and the ball never goes out.
 - A kick of any length, retraced backward, returns to its start.
-- No command changes the field or its joins, and a run deals just one field.
-- A practice kick's report has exactly the children on the ball's path, in order, and the square where it stops.
-- A shot always comes to an end, and its path is the ball's real one. It's a goal just when it reaches the goal, and it goes through no defender on the way. A miss has the reason that's given: a defender on its last square, or a full lap.
+- The joins stay fixed. A run deals one field, and no command changes it.
+- Hints use only what your practice kicks have shown. Until the game ends, every answer would read the same on any field with the same map and the same reports.
+- Every field has a scoring shot. That's checked each time a field is dealt, and what's proved is that no field can be made without the check.
 
-What you're told:
-- Until the game ends, only your practice kicks' children and stops tell you about the joins. Everything else, even a replay, a check, a hint or a refusal, would read the same on any field with the same map and the same reports.
-- `follow` never gives away a direction that your kicks haven't shown.
-- The game keeps the reports of just the kicks that you asked for, and answers a kick with its report.
-- When the coach rules out a note, gives a join or promises a goal, that's true of the real field.
-- A plan says that the ball rolls into the goal just when it would by your notes. When the coach promises a goal, either your plan of that shot says so or the hint warns you that it won't, and never both.
+These rules are proved too.
+- A report has exactly the children on the ball's path, in order, and the square where it stops. The game keeps the reports of just the kicks that you asked for.
+- A shot always ends, passes through no defender, and scores just when it reaches the goal. None scores through fewer than 2, 3 or 4 edges, by level. The field's answer is one of the shortest, and goes through a mirrored join.
+- `follow` does just what typing the new kick would, with the direction that the ball really had. It refuses a kick that you've taken only while that direction is in doubt, and then says what to try.
+- When the coach rules out a note, gives a join or promises a goal, that's true of the real field. A plan shows a goal just when the shot scores by your notes, and a promise has a warning just when its plan doesn't.
+- Only `join` and `unjoin` change your notes, and only those on the edges that you name. Only `quit` or a shot from a spot ends the game. A replay, a check or a refused command changes nothing.
 
-Hints and replays, provided that the game gives them the right kicks and notes, which is only tested:
-- When the coach says that no shot is sure to score, each one misses under some joins that fit your kicks.
-- The kicks that the coach names are enough by themselves to rule out that note or to make that join certain. Without any one of them, the others aren't.
-- A replay's ball goes by your notes. The kick fits just when your notes would have given its report. It's open just when it reaches an edge with no note, and its children so far begin the ones that you heard.
-- When a kick clashes, the notes that are listed are yours, and at least one of them really is wrong.
+The next two hold provided that the game hands over the right kicks and notes, which is only tested.
+- The kicks that the coach names are enough to show what the coach says, and none is spare. When the coach says that no shot is sure, each one misses under some joins that fit your kicks.
+- A replay goes by your notes, and fits, is open or clashes just as NOTES.md says. A clash lists only your notes, and at least one of them really is wrong.
 
-Your moves:
-- Only `quit` or a shot from a spot ends the game. A shot from elsewhere changes nothing.
-- Only `join` and `unjoin` change your notes. Noting a join drops the earlier notes on its two edges, and `unjoin` drops the note on its edge. The rest are kept.
-- `replay` and `check` change nothing, so they count as neither a kick nor a hint. A replay is refused just when its number isn't that of a kick that you've taken.
-- A kick that you take by `follow` starts where the earlier one stopped, in the direction that the ball really had. It prints and does just what typing that kick would, and leaves your earlier kicks and your notes as they were.
-- `follow` is refused just when its number isn't that of a kick that you've taken, or when two sets of joins fit your kicks and leave that ball rolling different ways. In that second case, it tells you to take a different kick and then follow the same number. A refusal changes nothing.
-- A command that's accepted names only squares and edges of this playground.
-
-Every field that's dealt:
-- No shot scores through fewer than 2, 3 or 4 edges, by level. The field's answer goes through the fewest edges of any scoring shot, and through a mirrored join. A shot that ties with it needn't be mirrored (see NOTES.md).
-
-None of these proofs says that each step of the ball lands on the right square, or that the other words and the pictures are right. Nor do they cover the opening screen, the ending (with its verdict on your shot), how long an answer takes, or a command that crashes.
-
-## What's checked as it runs
-- Every field has a scoring shot from one of its spots. That's checked each time a field is dealt, and it's proved that no field can be made without the check.
+No proof says that each step of the ball lands on the right square, or that the pictures and the rest of the words are right. Nor do the proofs cover the opening screen, the ending (with its verdict on your shot), how long an answer takes, or a command that crashes.
 
 ## What's only tested
-- That a step lands where it should: on the next square, back off a post, or through a plain or mirrored join. Every step under every possible join is compared with a separate model.
-- That `shoot` rolls your shot through the field's joins, that a plan's path and its reason for a miss go by your notes, and how far a practice kick rolls.
-- That `hint` goes by your notes and all of your kicks.
-- That `replay` and `check` use your notes and the right kick, which notes a clash lists, which notes no kick tests, and where a replay is said to end. These are compared with a model, on generated kicks and notes.
-- That the coach picks its kicks by dropping spare ones from the newest back, which is compared with a model that does just that. A script gives a hint after 200 kicks on a large field 30 seconds, and its speed is otherwise only measured by hand.
-- That there's a kick that settles a refused `follow`, which is tried for every first kick on one small field. Not every different kick will.
-- How quickly `follow` answers. A script gives 100 of them 30 seconds, after 2,000 kicks on a large field.
-- That dealing comes to an end, and that a number keeps dealing the same field. On each level, fields 0 to 599 and six larger ones are pinned.
-- That only one or two shots score, and none is sure to score before you've practiced.
-- That the coach's suggested kicks are useful, so that following the coach always leads to a goal.
-- The drawing. Every edge's label is read off the map on each level, and every kick's path on six fields is compared with a model.
-- The wording. In generated games, each report, wrap and shot's verdict, and the edges that each practice kick went through, are checked against the joins that the ending prints. Hints and the other messages are checked by examples.
-- That a line is read as the command that you meant, that the opening screen shows only the help and the map, and the exit codes.
+- Separate models check every step of the ball under every possible join, and every kick's drawing on six fields. On generated kicks, they check the words of reports, replays, checks and endings, and which kicks the coach picks. That covers how far a practice kick rolls, and that `shoot` goes by the field's real joins.
+- Generated fields check that dealing ends, that only one or two shots score, and that doing what the coach says leads to a goal. On 300 small fields, no shot is sure to score before you've practiced.
+- On each level, fields 0 to 599 and six larger ones are pinned, so that their numbers keep dealing them.
+- On one small field, some kick settles each first kick that can't be followed at once. Not every different kick will.
+- Examples check how lines and options are read, a plan's path and its reason for a miss, the opening screen, the other messages, and exit codes 0 and 2.
+- On a large field, a script allows 30 seconds for a hint after 200 kicks, and as long for 100 follows after 2,000 kicks. Otherwise, speed is only measured by hand.
+
+## Working on it
+Start at `Game.play` in src/game.stet, which answers each command and has the claims about it. NOTES.md has the rules that a change must keep.
+
+A module's tests are beside it, and each command's are in src/play. For example, follow.tests has the examples and the model of `follow`, and follow_games.tests has its whole games. To check everything, run `stet prove --thorough`, and then `stet test --thorough --scripts`.

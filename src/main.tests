@@ -128,3 +128,18 @@ test "the end of the input reveals nothing" {
     expect not result.stdout.contains("The joins were:")
   })
 }
+
+const readme: [u8] = embed "../README.md"
+
+// The README's fenced blocks are the opening map, and then the moves and their answers.
+test "the README's game runs as shown" {
+  var blocks = List<Text>()
+  for at, piece in readme.utf8_lossy().split_text("```\n").list() {
+    if at % 2 == 1 { blocks.push(piece) }
+  }
+
+  lines = blocks.join("").lines()
+  moves = lines.filter_map(line => line.strip_prefix("> ")).join("; ")
+  answers = lines.filter(line => not line.starts_with("> ")).join("\n")
+  expect session("--level small --field 1", "map; {moves}") == answers
+}
