@@ -146,8 +146,8 @@ pub fn Joins.practice_end(self, kick: Ball) -> Ball {
   @practice_path(kick)[@level.roll]
 }
 
-// One step through a join. The ball goes out by `edge`, and comes in by its partner.
-pub data Crossing { edge: Edge, link: Link, from: Ball, to: Ball }
+// One step through a join. The ball goes out by `edge`, and comes in by its partner as `path[at]`.
+pub data Crossing { edge: Edge, link: Link, at: Int }
 
 // Lists the joins that a path went through, in order.
 pub fn Joins.crossings(self, path: [Ball]) -> List<Crossing> {
@@ -164,7 +164,7 @@ pub fn Joins.crossings(self, path: [Ball]) -> List<Crossing> {
   for at in 1..path.size {
     :edge(exit) = @level.ahead(path[at - 1]) else continue
     link = @links[exit.edge] else panic("the ball went through this edge")
-    crossings.push(Crossing { edge: exit.edge, link, from: path[at - 1], to: path[at] })
+    crossings.push(Crossing { edge: exit.edge, link, at })
   }
 
   crossings

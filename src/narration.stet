@@ -135,10 +135,10 @@ fn kicks_that(numbers: [KickNumber], verb: Str) -> Text {
 pub fn journey(joins: Joins, path: [Ball]) -> List<Text> {
   var lines = List<Text>()
   for crossing in joins.crossings(path) {
-    Crossing { edge, link, from, to } = crossing
+    Crossing { edge, link, at } = crossing
     number = "{lines.size + 1}".pad_start(3)
-    out = "out by {names.edge(edge)} from {names.square(from.square)}"
-    back = "in by {names.edge(link.partner)} at {names.kick(to)}"
+    out = "out by {names.edge(edge)} from {names.square(path[at - 1].square)}"
+    back = "in by {names.edge(link.partner)} at {names.kick(path[at])}"
     lines.push("{number}  {out}, {back}{if link.twist == :mirrored { " (mirrored)" } else { "" }}")
   }
 
